@@ -1,0 +1,24 @@
+# Notes
+
+## Open questions
+SPEC.md is a short brief. These are the readings that were chosen.
+
+- **When is slowing necessary?** A jaw that never opened would always be shut in time. So the jaw
+  has to open as far as the last vowel before a lip-closing sound asks, and only then may it shut.
+  That vowel is held longer if there isn't time for both.
+- **What is the motor?** A position servo that moves at a steady speed, and obeys each command after
+  a fixed lag. Both are options.
+- **What if two phrases wait for the same syllable to finish?** The later one is spoken, and the
+  earlier one is dropped, as when a child presses two buttons.
+- **What counts toward the four kilobytes?** The whole ROM of phrases, with its header and checksum,
+  but not the firmware's fixed tables of sounds.
+
+## Rules that must always hold
+1. The jaw is shut from the start to the end of every p, b and m, even around an interruption.
+2. The jaw opens for the vowel before such a sound, and the phrase is slowed no more than that takes.
+3. Changing the pitch never changes how many samples a phrase lasts.
+4. An interrupting phrase waits for the syllable that's being heard to finish, and for no later one.
+5. A hundred phrases fit in 4,096 bytes, and no ROM is ever larger.
+6. The toy says what was written: a ROM gives back the phrases that were packed, and a damaged one
+   is refused.
+7. The voice never overflows or clips, whatever the sounds and the pitch.
