@@ -1,0 +1,51 @@
+test "a phrase becomes one frame for each sound" {
+  expect parse_phrase("hh-ax 'l-ow, ^m-iy?") == Phrase {
+    frames: [
+      Frame { sound: :hh, start: :weak },
+      Frame { sound: :ax },
+      Frame { sound: :l, start: :stressed },
+      Frame { sound: :ow },
+      Frame { sound: :pause, start: :weak },
+      Frame { sound: :m, start: :emphatic },
+      Frame { sound: :iy },
+    ],
+    ending: :question,
+  }
+}
+
+test "case, spacing and a final period are optional" {
+  expect write(parse_phrase("  HH-AY\t,'y-uw ")) == "hh-ay, 'y-uw."
+  expect write(parse_phrase("sh-sh !")) == "sh-sh!"
+}
+
+test "blank lines, comments and a byte-order mark are skipped" {
+  parsed = parse("\u{feff}# Greetings\r\n\r\n'hh-ay!  # Hi.\r\n'b-ay")
+  expect parsed.map(write) == ["'hh-ay!", "'b-ay."]
+}
+
+test "a mistake is reported with its line" {
+  expect parse("ay\n\nq-ay") fails BadLine { number: 3, problem: :unknown_sound("q") }
+  expect parse_phrase("pause") fails :unknown_sound("pause")
+  expect parse_phrase("ay. ay.") fails :unknown_sound("ay.")
+  expect parse_phrase("''ay") fails :unknown_sound("'ay")
+  expect parse_phrase("m--ay") fails :missing_sound("m--ay")
+  expect parse_phrase("' ay") fails :missing_sound("'")
+  expect parse_phrase("hh-ax-l-ow") fails :two_vowels("hh-ax-l-ow")
+  expect parse_phrase(each(".", ",", ", ,!")) fails :no_sounds
+}
+
+type Spoken = Sound where it != :pause
+type Consonant = Sound where it != :pause and not it.is_vowel()
+data Syllable { stress: Stress, first: Spoken, rest: List<Consonant>, then_pause: Bool }
+
+test "what's written reads back the same" (first: Syllable, rest: List<Syllable>, ending: Ending) {
+  var frames = List<Frame>()
+  for syllable in [first] + rest {
+    frames.push(Frame { sound: syllable.first, start: syllable.stress })
+    for sound in syllable.rest { frames.push(Frame { sound }) }
+    if syllable.then_pause { frames.push(phrases.pause) }
+  }
+
+  phrase = Phrase { frames, ending }
+  expect parse_phrase(write(phrase)) == phrase
+}
