@@ -1,0 +1,57 @@
+import ./notation
+import ./samples { Sample }
+
+fn with_checksum(bytes: [u8]) -> List<u8> { concat([bytes, crc.crc32(0, bytes).le_bytes()]) }
+
+fn phrase_of_size(sounds: Int) -> Phrase { notation.parse_phrase("aa ".repeat(sounds)) }
+
+test "the format, worked by hand" {
+  // m, aa, iy and g are sounds 21, 6, 1 and 38. The checksum is from another CRC-32 program.
+  expect pack(notation.parse("'m-aa m-iy?\n^g,!")) == concat([
+    "VBX1",
+    [0x80 + 21, 6, 0x40 + 21, 1, 0x7f],
+    [0xc0 + 38, 0x40, 0xbf],
+    u32(0xe539491b).le_bytes(),
+  ])
+}
+
+// ROMs that are already in toys depend on this order.
+test "the sounds keep their codes" {
+  expect Sound.all.map(sound => sound.name).join(" ")
+    == "pause iy ih ey eh ae aa ao ow uh uw ah ax er ay aw oy w y r l m n ng "
+      + "hh f v th dh s z sh zh p b t d k g ch jh"
+}
+
+test "unpacking undoes packing" (generated: List<Sample>) {
+  packed = generated.first_items(200).map(sample => sample.phrase())
+  expect unpack(pack(packed)) == packed
+}
+
+test "a ROM can be filled to its last byte, and no further" {
+  hundred = List.filled(100, phrase_of_size(39))
+  full = hundred + [phrase_of_size(87)]
+  expect pack(full).size == 4096 and unpack(pack(full)) == full
+  expect pack(hundred + [phrase_of_size(88)]) fails TooLarge { fitting: 100 }
+}
+
+test "a ROM with any bit flipped, or cut short anywhere, is refused" {
+  image = pack(notation.parse("'m-aa m-iy?\n^g-ow!"))
+  for at in 0..image.size {
+    expect unpack(image[..at]) fails Damaged.not_a_rom | Damaged.checksum
+    for bit in 0..8 {
+      var flipped = copy image
+      flipped[at] ^= u8(1) << bit
+      if at < 4 {
+        expect unpack(flipped) fails Damaged.not_a_rom
+      } else {
+        expect unpack(flipped) fails Damaged.checksum
+      }
+    }
+  }
+}
+
+test "a right checksum doesn't excuse impossible frames" {
+  // An unknown sound, an unknown ending, no ending, no frames, and no start to the first syllable.
+  frames: List<u8> = each([0x40 + 41, 0x3f], [0x41, 0xff], [0x41], [0x3f], [0x01, 0x3f])
+  expect unpack(with_checksum(concat(["VBX1", frames]))) fails Damaged.bad_frame
+}
