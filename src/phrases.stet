@@ -1,10 +1,11 @@
 // A phrase is a list of control frames, one for each sound, and an ending that sets its tune.
-import ./sounds { Sound }
+import ./sounds { Percent, Sound }
 
-pub table Stress | mark: Str {
-  weak           | ""
-  stressed       | "'"
-  emphatic       | "^"
+// `length` scales a syllable's vowel, and `opening` scales its jaw movements. Both are percentages.
+pub table Stress | mark: Str | length: u8 | opening: Percent {
+  weak           | ""        | 60         | 65
+  stressed       | "'"       | 100        | 90
+  emphatic       | "^"       | 125        | 100
 }
 
 pub table Ending | mark: Char {
@@ -22,4 +23,58 @@ pub data Phrase { frames: List<Frame>, ending: Ending } where starts_with_syllab
 
 pub fn starts_with_syllable(frames: [Frame]) -> Bool {
   frames.size > 0 and frames[0].start is not none
+}
+
+// The stress of the syllable that a frame is in.
+pub fn Phrase.stress_at(self, index: Size) -> Stress {
+  require index < @frames.size
+
+  for at in reverse 0..=index {
+    if @frames[at].start is some(stress) { return stress }
+  }
+
+  panic("a phrase starts with a syllable")
+}
+
+// Whether a frame is in the last syllable before a pause or the end.
+pub fn Phrase.ends_clause_at(self, index: Size) -> Bool {
+  require index < @frames.size
+
+  for frame in @frames[index + 1..] {
+    if frame.start is not none { return frame.sound == :pause }
+  }
+
+  true
+}
+
+// How long a frame lasts unless the jaw needs longer. Stress and the end of a clause stretch only
+// the vowels.
+pub fn Phrase.usual_ticks(self, index: Size) -> Size {
+  require index < @frames.size
+
+  sound = @frames[index].sound
+  if not sound.is_vowel() { return sound.ticks }
+  drawl = if @ends_clause_at(index) { 135 } else { 100 }
+  (Int(sound.ticks) * @stress_at(index).length * drawl).ceil_div(100 * 100)
+}
+
+// How far the jaw drops for a frame, if it has time to.
+pub fn Phrase.opening_at(self, index: Size) -> Percent {
+  require index < @frames.size
+
+  @frames[index].sound.opening * @stress_at(index).opening / 100
+}
+
+// Counts the ticks from the start of a frame to the next lip-closing sound. It's none if a vowel or
+// the end comes first.
+pub fn Phrase.ticks_to_closure(self, index: Size) -> Size? {
+  var ticks: Size = 0
+  for at in index..@frames.size {
+    sound = @frames[at].sound
+    if sound.closes_lips() { return ticks }
+    if sound.is_vowel() { return none }
+    ticks += sound.ticks
+  }
+
+  none
 }

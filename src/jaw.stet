@@ -1,0 +1,37 @@
+// The jaw's motor, and the arithmetic of getting it shut in time.
+//
+// A position is measured in ticks of travel from shut. So the jaw moves by one in each tick, and
+// its position is also the time that it needs to shut.
+import ./sounds { Percent }
+
+pub const max_travel = 400
+pub const shut = 0
+
+pub type Position = Int where shut <= it <= max_travel
+
+// The ticks that the motor takes from shut to wide open.
+pub type Travel = Int where 1 <= it <= max_travel
+
+// One tick of the motor.
+pub data Move { start: Position, target: Position }
+
+pub fn Move.end(self) -> Position { @start + (@target - @start).sign() }
+
+pub fn position_of(opening: Percent, travel: Travel) -> Position {
+  (opening * travel).ceil_div(100)
+}
+
+// Heads for the wanted position, unless that would leave the jaw too far open. `spare` is the ticks
+// between the end of this move and the next lip-closing sound, if one is coming.
+pub fn plan_move(start: Position, wanted: Position, spare: Size?) -> Move {
+  move = Move { start, target: wanted }
+  if spare is some(ticks) and move.end() > ticks { Move { start, target: shut } } else { move }
+}
+
+// How long to hold a vowel that ends `gap` ticks before a lip-closing sound. The jaw gets to open
+// as far as it would have without that sound, and then to shut.
+pub fn vowel_ticks(usual: Size, start: Position, wanted: Position, gap: Size) -> Size {
+  widest = max(start, min(wanted, start + usual))
+  opening = widest - start
+  max(usual, opening + widest - gap)
+}
