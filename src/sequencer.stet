@@ -37,6 +37,9 @@ pub fn Sequencer.request(edit self, phrase: Size) {
   @waiting = phrase
 }
 
+// Drops the current phrase at once, even within a syllable.
+pub fn Sequencer.stop(edit self) { @upcoming = none }
+
 pub fn Sequencer.is_idle(self) -> Bool { @upcoming is none and @waiting is none and @jaw == shut }
 
 pub fn Sequencer.tick(edit self) -> Beat {
