@@ -1,11 +1,11 @@
 // A phrase is a list of control frames, one for each sound, and an ending that sets its tune.
 import ./sounds { Percent, Sound }
 
-// `length` scales a syllable's vowel, and `opening` scales its jaw movements. Both are percentages.
-pub table Stress | mark: Str | length: u8 | opening: Percent {
-  weak           | ""        | 60         | 65
-  stressed       | "'"       | 100        | 90
-  emphatic       | "^"       | 125        | 100
+// These percentages scale the length of a syllable's vowel, its jaw movements and its buzz.
+pub table Stress | mark: Str | length: u8 | opening: Percent | loudness: Percent {
+  weak           | ""        | 60         | 65               | 65
+  stressed       | "'"       | 100        | 90               | 85
+  emphatic       | "^"       | 125        | 100              | 100
 }
 
 pub table Ending | mark: Char {

@@ -58,3 +58,8 @@ pub table Sound | manner: Manner | ticks: u8 | opening: Percent {
 pub fn Sound.is_vowel(self) -> Bool { @manner == :vowel }
 
 pub fn Sound.closes_lips(self) -> Bool { self is :p | :b | :m }
+
+// Whether the throat buzzes during the sound.
+pub fn Sound.is_voiced(self) -> Bool {
+  self is not :pause | :hh | :f | :th | :s | :sh | :p | :t | :k | :ch
+}

@@ -1,0 +1,81 @@
+import ./notation
+import ./performance { Script }
+import ./samples { Sample }
+import ./toy { Motor }
+import ./voice { Voice }
+
+// The controls for each tick of a phrase, with the sound that it's part of.
+fn controls_of(phrase: Phrase, pitch: Pitch = 100) -> List<(Sound, Controls)> {
+  rom: List<Phrase> = [phrase]
+  var glider = Glider(rom), found = List<(Sound, Controls)>()
+  script = Script { playlist: [0], interruptions: [] }
+  performance.perform(rom, Motor { travel: 20, lag: 0 }, script, tick => {
+    controls = glider.controls(tick.beat.note, pitch)
+    if tick.beat.note is some(note) { found.push((note.frame.sound, controls)) }
+  })
+
+  found
+}
+
+fn audio_of(text: Str, pitch: Pitch, only: Sound) -> List<i16> {
+  var speaker = Voice(), samples = List<i16>()
+  for (sound, controls) in controls_of(notation.parse_phrase(text), pitch) {
+    rendered = speaker.render(controls)
+    if sound == only { samples.extend(rendered) }
+  }
+
+  samples
+}
+
+fn rms(samples: [i16]) -> Int {
+  (samples.sum(sample => Int(sample) * sample) / samples.size).isqrt()
+}
+
+fn during(text: Str, only: Sound) -> List<Controls> {
+  controls_of(notation.parse_phrase(text)).filter(each => each.0 == only).map(each => each.1)
+}
+
+test "the mouth glides from one vowel's shape to the next" {
+  seconds = controls_of(notation.parse_phrase("'iy 'aa")).map(each => each.1.resonances[1].center)
+  expect seconds.first() == 2200 and seconds.last() == 1150
+  expect seconds[25] == (2200 + 1150) / 2
+  for at in 1..seconds.size { expect 0 <= seconds[at - 1] - seconds[at] <= 120 }
+}
+
+test "a consonant shows in the edge of its vowel" {
+  (text, least, most) = each(("'b-aa", 900, 1050), ("'d-aa", 1400, 1680), ("'g-aa", 1600, 2000))
+  expect least <= during(text, :aa)[0].resonances[1].center <= most
+}
+
+test "a stop is silent until its burst" {
+  expect during("'t-aa", :t).map(each => each.buzz + each.breath + each.friction > 0)
+    == List.filled(11, false) + List.filled(3, true)
+}
+
+test "a puff of breath follows a p only at the start of a syllable" {
+  expect during("'p-ih-n", :ih).count(each => each.breath > 0 and each.buzz == 0) == 8
+  expect during(each("'s-p-ih-n", "'b-ih-n", "aa-p 'ih-n"), :ih).all(each => each.breath == 0)
+}
+
+test "every sound can be heard, and vowels are the loudest" {
+  for sound in Sound.all[1..] {
+    if sound.is_vowel() {
+      expect rms(audio_of("^{sound.name}", 110, sound)) > 1800
+    } else {
+      expect 100 < rms(audio_of("'{sound.name}-ax", 110, sound)) < 1800
+    }
+  }
+}
+
+fn peak(phrase: Phrase, pitch: Pitch) -> Int {
+  var speaker = Voice(), loudest = 0
+  for (_, controls) in controls_of(phrase, pitch) {
+    for sample in speaker.render(controls) { loudest = max(loudest, Int(sample).abs()) }
+  }
+
+  loudest
+}
+
+test "the voice stays clear of clipping" (sample: Sample, pitch: Pitch) {
+  expect peak(sample.phrase(), pitch) < 30_000
+}
