@@ -1,4 +1,5 @@
 // Turns the sequencer's notes into the voice's controls, gliding from each frame to the next.
+import ./melody { Contour, Height }
 import ./mouth { Shape }
 import ./phrases { Phrase }
 import ./sequencer { Note }
@@ -20,14 +21,21 @@ data Gesture {
   start: Shape,
   end: Shape,
   exit: Shape,
+  contour: Contour,
   loudness: Percent,
   has_puff: Bool,
 }
 
-pub type Glider { phrases: [Phrase], gesture: Gesture?, shape: Shape, buzz: Percent }
+pub type Glider {
+  phrases: [Phrase],
+  gesture: Gesture?,
+  shape: Shape,
+  height: Height,
+  buzz: Percent,
+}
 
 pub fn Glider.new(phrases: [Phrase]) -> Glider {
-  Glider { phrases, gesture: none, shape: mouth.starting_shape(:pause), buzz: 0 }
+  Glider { phrases, gesture: none, shape: mouth.starting_shape(:pause), height: 1000, buzz: 0 }
 }
 
 // Call this once in each tick, with the note that's being heard.
@@ -36,10 +44,15 @@ pub fn Glider.controls(edit self, note: Note?, pitch: Pitch) -> Controls {
 
   var sources = silence
   if note is some(playing) and playing.frame.sound != :pause {
+    follows_silence = @gesture is none
     if playing.elapsed == 0 { @gesture = @plan(playing) }
     gesture = @gesture else panic("a frame is heard from its start")
     @shape = gesture.shape_at(playing)
     sources = gesture.sources_at(playing)
+
+    // The pitch eases toward the tune, and never jumps while it's heard.
+    height = gesture.height_at(playing)
+    @height = if follows_silence { height } else { mouth.between(@height, height, 1, 6) }
   } else {
     @gesture = none
   }
@@ -60,7 +73,13 @@ pub fn Glider.controls(edit self, note: Note?, pitch: Pitch) -> Controls {
     friction = front.level * sources.friction / 100
   }
 
-  Controls { pitch: pitch * 10, buzz: @buzz, breath: sources.breath, friction, resonances }
+  Controls {
+    pitch: pitch * @height / 100,
+    buzz: @buzz,
+    breath: sources.breath,
+    friction,
+    resonances,
+  }
 }
 
 fn Glider.plan(self, note: Note) -> Gesture {
@@ -77,6 +96,7 @@ fn Glider.plan(self, note: Note) -> Gesture {
     start,
     end,
     exit: end.toward(mouth.starting_shape(next), pull, max(pull + mouth.firmness(sound), 1)),
+    contour: melody.contour(phrase, note.index),
     loudness: phrase.stress_at(note.index).loudness,
     has_puff: note.frame.start is none and releases_puff(phrase.frames[note.index - 1]),
   }
@@ -96,6 +116,10 @@ fn Gesture.shape_at(self, note: Note) -> Shape {
   left = note.length - note.elapsed - 1
   if note.elapsed < edge { return @entry.toward(own, note.elapsed + 1, edge) }
   if left < edge { @exit.toward(own, left, edge) } else { own }
+}
+
+fn Gesture.height_at(self, note: Note) -> Height {
+  mouth.between(@contour.start, @contour.end, note.elapsed + 1, note.length)
 }
 
 // What drives the resonators, and how sharply they ring.

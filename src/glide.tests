@@ -67,6 +67,21 @@ test "every sound can be heard, and vowels are the loudest" {
   }
 }
 
+fn last_pitch(text: Str, vowel: Sound) -> Int {
+  last = during(text, vowel).last() else panic("the phrase has that vowel")
+  last.pitch
+}
+
+test "stress raises the pitch" {
+  expect last_pitch("n-aa n-ow", :aa) + 100 < last_pitch("'n-aa n-ow", :aa)
+  expect last_pitch("'n-aa n-ow", :aa) + 100 < last_pitch("^n-aa n-ow", :aa)
+}
+
+test "a question ends high, and a statement ends low" {
+  expect last_pitch("'n-aa n-ow?", :ow) > 1400
+  expect last_pitch("'n-aa n-ow.", :ow) < 850
+}
+
 fn peak(phrase: Phrase, pitch: Pitch) -> Int {
   var speaker = Voice(), loudest = 0
   for (_, controls) in controls_of(phrase, pitch) {
