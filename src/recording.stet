@@ -1,0 +1,81 @@
+// Writes a performance as a WAV file of its audio, and a CSV file of its jaw movements.
+import ./glide { Glider, Pitch }
+import ./jaw { Position, Travel }
+import ./performance { Script }
+import ./phrases { Phrase }
+import ./sounds { tick_ms }
+import ./toy { Motor }
+import ./voice { Voice, sample_rate, tick_samples }
+
+const sample_size = 2
+const header_size = 44
+
+// A WAV file gives its size in 32 bits, which is enough for 59 hours.
+const max_ticks = (u32.max_value() - header_size) / (tick_samples * sample_size)
+
+pub data TooLong {}
+
+// Its length is settled here, before any pitch is chosen.
+pub type Recording { phrases: [Phrase], motor: Motor, script: Script, pub readonly ticks: Size }
+  where ticks <= max_ticks
+
+pub fn Recording.new(phrases: [Phrase], motor: Motor, take script: Script) -> Recording {
+  var ticks = 0
+  performance.perform(phrases, motor, script, _ => {
+    if ticks == max_ticks { fail TooLong {} }
+    ticks += 1
+  })
+
+  Recording { phrases, motor, script, ticks }
+}
+
+pub fn Recording.write_audio<E>(self, pitch: Pitch, add: fn([u8]) fails E) {
+  add(wav_header(@ticks * tick_samples * sample_size))
+  var glider = Glider(@phrases), speaker = Voice()
+  var bytes = [u8(0); tick_samples * sample_size]
+  performance.perform(@phrases, @motor, @script, tick => {
+    for at, sample in speaker.render(glider.controls(tick.beat.note, pitch)) {
+      bytes.store_le16(at * sample_size, u16.wrap(sample))
+    }
+
+    add(bytes)
+  })
+}
+
+fn wav_header(data_size: Size) -> List<u8> {
+  var header = copy "RIFF".bytes
+  header.put_le32(u32(header_size - 8 + data_size))
+  header.extend("WAVEfmt ")
+  header.put_le32(16)  // The size of the next six fields.
+  header.put_le16(1)   // Uncompressed.
+  header.put_le16(1)   // One channel.
+  header.put_le32(sample_rate)
+  header.put_le32(sample_rate * sample_size)
+  header.put_le16(sample_size)
+  header.put_le16(8 * sample_size)
+  header.extend("data")
+  header.put_le32(u32(data_size))
+  header
+}
+
+pub fn Recording.write_jaw<E>(self, add: fn([u8]) fails E) {
+  add("ms,command,position,phrase,frame,sound\n")
+  var now_ms = 0, row = ""
+  performance.perform(@phrases, @motor, @script, tick => {
+    command = thousandths(tick.command, @motor.travel)
+    position = thousandths(tick.beat.jaw.start, @motor.travel)
+    row.clear()
+    row.add("{now_ms},{command},{position},")
+    if tick.beat.note is some(note) {
+      row.add("{note.phrase + 1},{note.index + 1},{note.frame.sound.name}\n")
+    } else {
+      row.add(",,\n")
+    }
+
+    add(row)
+    now_ms += tick_ms
+  })
+}
+
+// Rounding down means that the motor never opens further than the plan allowed time for.
+fn thousandths(position: Position, travel: Travel) -> Int { position * 1000 / travel }

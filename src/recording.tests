@@ -1,0 +1,64 @@
+import codec
+import ./notation
+import ./samples { Sample }
+
+fn audio(recording: Recording, pitch: Pitch) -> List<u8> {
+  var bytes = List<u8>()
+  recording.write_audio(pitch, piece => bytes.extend(piece))
+  bytes
+}
+
+fn jaw_rows(recording: Recording) -> Text {
+  var bytes = List<u8>()
+  recording.write_jaw(piece => bytes.extend(piece))
+  bytes.utf8_lossy()
+}
+
+const first_phrase = Script { playlist: [0], interruptions: [] }
+
+test "the header is that of a mono, 16-bit WAV file at 10 kHz" {
+  expect codec.hex(wav_header(200))
+    == "52494646ec00000057415645666d7420100000000100010010270000204e00000200100064617461c8000000"
+}
+
+test "a row has the command that's sent, and what's seen and heard" {
+  rom = notation.parse("'aa-m")
+  text = jaw_rows(Recording(rom, Motor { travel: 3, lag: 1 }, first_phrase))
+  rows = text.lines()
+  expect rows[..6] == [
+    "ms,command,position,phrase,frame,sound",
+    "0,1000,0,,,",
+    "5,1000,0,1,1,aa",
+    "10,1000,333,1,1,aa",
+    "15,1000,666,1,1,aa",
+    "20,1000,1000,1,1,aa",
+  ]
+  expect rows[43..49] == [
+    "210,1000,1000,1,1,aa",
+    "215,0,1000,1,1,aa",
+    "220,0,1000,1,1,aa",
+    "225,0,666,1,1,aa",
+    "230,0,333,1,1,aa",
+    "235,0,0,1,2,m",
+  ]
+}
+
+test "the pitch doesn't change the number of samples" (
+  sample: Sample,
+  motor: Motor,
+  interrupt_ms: u8,
+  low: Pitch,
+  high: Pitch,
+) {
+  rom = [sample.phrase()] + notation.parse("'m-aa")
+  script = Script {
+    playlist: [0],
+    interruptions: [performance.Interruption { phrase: 1, at_ms: 4 * Int(interrupt_ms) }],
+  }
+
+  recording = Recording(rom, motor, script)
+  (first, second) = (audio(recording, low), audio(recording, high))
+  expect first.size == second.size and (first == second) == (low == high)
+  expect first.size == 44 + first.load_le32(40)
+  expect first.size == 44 + 100 * (jaw_rows(recording).lines().size - 1)
+}
