@@ -2,20 +2,70 @@
 import cli
 import io
 import system
+import ./glide { Pitch }
+import ./jaw
 import ./notation
+import ./performance { Interruption, Script }
 import ./phrases { Phrase }
+import ./recording { Recording }
 import ./rom
+import ./sounds { tick_ms }
+import ./toy { Motor }
+import ./voice { tick_samples }
 
 // Gives a talking toy a voice, from a few bytes for each syllable.
 type Command =
-  | pack(phrases: cli.File, PackOptions)  // pack a text file of phrases into a ROM
-  | list(rom: cli.File)                   // print the phrases in a ROM
+  | pack(phrases: cli.File, PackOptions)               // pack a text file of phrases into a ROM
+  | list(rom: cli.File)                                // print the phrases in a ROM
+  | say(rom: cli.File, phrase: List<Int>, SayOptions)  // speak these numbered phrases in turn
 
 data PackOptions {
   out: cli.File,  // the ROM to write
 }
 
+data SayOptions {
+  audio: cli.File,             // the WAV file to write
+  jaw: cli.File,               // the CSV file of jaw movements to write
+  interrupt: List<Cue>,        // ask for a phrase at a time, as in 4@900
+  pitch: Pitch = 110,          // the voice's pitch
+  jaw_travel: TravelMs = 100,  // how long the motor takes from shut to wide open
+  jaw_lag: LagMs = 20,         // how long the motor takes to obey a command
+}
+
+type TravelMs = Int
+  where tick_ms <= it <= jaw.max_travel * tick_ms and it % tick_ms == 0,
+    "must be a multiple of 5, from 5 to 2000"
+
+type LagMs = Int
+  where 0 <= it <= toy.max_lag * tick_ms and it % tick_ms == 0,
+    "must be a multiple of 5, from 0 to 500"
+
+data Cue { phrase: Int, at_ms: Size }
+
+Cue is Shown {
+  fn text(self) -> Text { "{@phrase}@{@at_ms}" }
+}
+
+Cue is FromText {
+  misfit = "must be a phrase's number and a time in milliseconds, as in 4@900"
+
+  fn read(text: Str) -> Cue? {
+    (phrase, some(time)) = text.cut('@') else return none
+    Cue { phrase: try phrase.to_int(), at_ms: try Size.of(try time.to_int()) }
+  }
+}
+
 Command is cli.Cli
+
+SayOptions is cli.Cli {
+  audio as "--audio WAV",
+  jaw as "--jaw CSV",
+  interrupt as "--interrupt PHRASE@MS",
+  pitch as "--pitch HZ",
+  jaw_travel as "--jaw-travel MS",
+  jaw_lag as "--jaw-lag MS"
+}
+
 PackOptions is cli.Cli { out as "-o --out ROM" }
 
 // The input can be read, but not used.
@@ -44,6 +94,47 @@ fn list(rom_file: Path) {
   for index, phrase in load(rom_file) { Console.print("{notation.write(phrase)}  # {index + 1}") }
 }
 
+fn say(rom_file: Path, playlist: [Int], options: SayOptions) {
+  (audio_file, jaw_file) = (options.audio.path(), options.jaw.path())
+  refuse_overwrite(rom_file, audio_file)
+  refuse_overwrite(rom_file, jaw_file)
+  refuse_overwrite(audio_file, jaw_file)
+
+  loaded = load(rom_file)
+  script = script_for(playlist, options.interrupt, loaded.size)
+  motor = Motor { travel: options.jaw_travel / tick_ms, lag: options.jaw_lag / tick_ms }
+  session = Recording(loaded, motor, script) catch _ {
+    fail Refused { message: "that would be too long for a WAV file" }
+  }
+
+  // One save is inside the other, so that if either file can't be made, neither is replaced.
+  io.save_with(audio_file, add_audio => {
+    session.write_audio(options.pitch, add_audio)
+    io.save_with(jaw_file, add_row => session.write_jaw(add_row))
+  })
+
+  // Two names for a new file only turn out to be the same once it exists.
+  refuse_overwrite(audio_file, jaw_file)
+  Console.print("{session.ticks * tick_samples} samples, {session.ticks * tick_ms} ms")
+}
+
+// People number phrases from 1.
+fn script_for(playlist: [Int], cues: [Cue], phrase_count: Size) -> Script {
+  numbers = playlist + cues.map(cue => cue.phrase)
+  if numbers.is_empty() {
+    fail Refused { message: "name a phrase to say, by its number" }
+  }
+
+  if numbers.first_where(number => not (1 <= number <= phrase_count)) is some(number) {
+    fail Refused { message: "there's no phrase {number}, as the ROM has {phrase_count}" }
+  }
+
+  Script {
+    playlist: playlist.map(number => number - 1),
+    interruptions: cues.map(cue => Interruption { phrase: cue.phrase - 1, at_ms: cue.at_ms }),
+  }
+}
+
 fn load(rom_file: Path) -> List<Phrase> {
   image = io.read(rom_file, max_bytes: rom.capacity)
   rom.unpack(image) catch damage {
@@ -59,6 +150,7 @@ fn run(command: Command) {
   match command {
     :pack(source, options) => pack(source.path(), options.out.path())
     :list(rom_file) => list(rom_file.path())
+    :say(rom_file, playlist, options) => say(rom_file.path(), playlist, options)
   }
 }
 

@@ -63,3 +63,70 @@ test "whatever fails, a ROM is the old one or the new one" with scenarios {
     check_all_or_nothing("pack new.txt -o toy.rom", reads: ["list toy.rom"])
   })
 }
+
+fn run_say(arguments: Str) -> CommandResult {
+  run_command("say toy.rom {arguments} --audio out.wav --jaw out.csv")
+}
+
+// Each sound in the jaw file, with the millisecond at which it starts.
+fn sounds_heard() -> Text {
+  var starts = List<Text>(), previous = ""
+  text = read_file("out.csv") else panic("say wrote it")
+  for row in text.lines()[1..] {
+    [ms, _, _, phrase, frame, sound] = row.split(',').list() else panic("a row has six columns")
+    if sound != "" and previous != "{phrase}.{frame}" { starts.push("{sound}@{ms}") }
+    previous = "{phrase}.{frame}"
+  }
+
+  starts.join(" ")
+}
+
+test "say writes as many samples at any pitch, and the same jaw movements" with scenarios {
+  with_tool(() => {
+    // The last vowel ends at 435 ms, the jaw takes 35 to shut, and then there's a rest of 250.
+    expect run_say("1 --pitch {each(50, 110, 400)}")
+      == CommandResult { stdout: "7200 samples, 720 ms\n" }
+    expect scenarios.read_file_bytes("out.wav")?.size == 44 + 2 * 7200
+    expect sounds_heard() == "m@20 aa@100 m@280 ax@360"
+  })
+}
+
+test "the motor's options and an interruption change the timing" with scenarios {
+  with_tool(() => {
+    expect run_say("1 --jaw-travel 150 --jaw-lag 0").exit_code == 0
+    expect sounds_heard() == "m@0 aa@80 m@350 ax@430"
+    expect run_say("1 --interrupt 2@50").exit_code == 0
+    expect sounds_heard() == "m@20 aa@100 hh@280 ay@350"
+  })
+}
+
+test "say refuses what it can't do, and writes nothing" with scenarios {
+  with_tool(() => {
+    expect run_say("") == refusal("name a phrase to say, by its number")
+    expect run_say("0") == refusal("there's no phrase 0, as the ROM has 2")
+    expect run_say("1 --interrupt 3@0") == refusal("there's no phrase 3, as the ROM has 2")
+    for option in [
+      "--pitch 49",
+      "--pitch 401",
+      "--jaw-travel 0",
+      "--jaw-travel 2005",
+      "--jaw-lag 12",
+      "--interrupt 2",
+      "--interrupt 2@-5",
+    ] {
+      expect run_say("1 {option}").exit_code == 2
+    }
+
+    expect run_command("say toy.rom 1 --audio out.wav --jaw missing/out.csv").exit_code == 2
+    expect run_command("say toy.rom 1 --audio out.wav --jaw toy.rom")
+      == refusal("the same file is named twice")
+    expect read_file("out.csv") is none and scenarios.read_file_bytes("out.wav") is none
+  })
+}
+
+test "the audio and the jaw can't share a file" with scenarios {
+  with_tool(() => {
+    expect run_command("say toy.rom 1 --audio x --jaw ./x")
+      == refusal("the same file is named twice")
+  })
+}
