@@ -77,13 +77,13 @@ pub data Friction { resonance: Resonance, level: sounds.Percent }
 // The tongue touches further forward for a k or a g next to a vowel such as iy, so their friction
 // follows the second resonance.
 pub table friction_of(sound: Sound, second: Hertz) -> Friction? {
-  :p or :b                 | _ => friction(900, 1500, 45)
-  :f or :v                 | _ => friction(2200, 3000, 20)
-  :th or :dh               | _ => friction(3800, 2500, 10)
-  :t or :d                 | _ => friction(3700, 900, 40)
-  :s or :z                 | _ => friction(4400, 500, 14)
-  :sh or :zh or :ch or :jh | _ => friction(2600, 500, 45)
-  :k or :g                 | _ => friction(second + 200, 300, 50)
+  :p or :b                 | _ => friction(900, 1200, 32)
+  :f or :v                 | _ => friction(2200, 3000, 16)
+  :th or :dh               | _ => friction(3800, 2500, 12)
+  :t or :d                 | _ => friction(3700, 900, 50)
+  :s or :z                 | _ => friction(4400, 500, 26)
+  :sh or :zh or :ch or :jh | _ => friction(2600, 500, 34)
+  :k or :g                 | _ => friction(second + 200, 300, 40)
   _                        | _ => none
 }
 

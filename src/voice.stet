@@ -37,8 +37,8 @@ pub fn Voice.new() -> Voice { Voice { resonators: [Resonator {}; 3] } }
 const signal_scale = 256
 
 // These balance the sources, and leave room for the loudest resonance.
-const buzz_gain = 16
-const breath_gain = 8
+const buzz_gain = 24
+const breath_gain = 3
 const friction_gain = 4
 
 pub fn Voice.render(edit self, controls: Controls) -> [i16; tick_samples] {
@@ -47,8 +47,9 @@ pub fn Voice.render(edit self, controls: Controls) -> [i16; tick_samples] {
   tunings = arrays.map(controls.resonances, tune)
   step = controls.pitch * cycle / (10 * sample_rate)
 
-  // A higher buzz has more pulses in a second, so each is made softer.
-  buzz_level = controls.buzz * buzz_gain * 32 / controls.pitch.isqrt()
+  // Above 110 Hz, the pulses are made softer as they crowd together. Making lower ones louder would
+  // clip their peaks.
+  buzz_level = controls.buzz * buzz_gain * 32 / max(controls.pitch, 1100).isqrt()
   breath_level = controls.breath * breath_gain
   friction_level = controls.friction * friction_gain
 
@@ -81,16 +82,18 @@ fn Buzz.next(edit self, step: Int) -> Int {
   if @phase < step { level -= Int(@phase) * cycle / step }
 
   // Boosting the treble makes up for the higher resonances of a real mouth.
-  level - Int(replace(edit @previous, i32(level))) * 5 / 8
+  level - Int(replace(edit @previous, i32(level))) * 13 / 16
 }
 
-// Noise from a linear congruential generator, with its rumble taken out.
-type Hiss { state: u32 = 1, previous: i16 = 0 }
+// Noise from a linear congruential generator, with its lowest and highest frequencies taken out.
+type Hiss { state: u32 = 1, last: i16 = 0, before_last: i16 = 0 }
 
 fn Hiss.next(edit self) -> Int {
   @state = @state *% 1664525 +% 1013904223
   noise = i16.wrap(@state >> 16)
-  Int(noise) - replace(edit @previous, noise)
+  filtered = Int(noise) - @before_last
+  (@last, @before_last) = (noise, @last)
+  filtered
 }
 
 // Coefficients have 14 bits after the point.
