@@ -21,11 +21,10 @@ pub fn position_of(opening: Percent, travel: Travel) -> Position {
   (opening * travel).ceil_div(100)
 }
 
-// Heads for the wanted position, unless that would leave the jaw too far open. `spare` is the ticks
-// between the end of this move and the next lip-closing sound, if one is coming.
+// Heads for the wanted position until it's time to shut. `spare` is the ticks between the end of
+// this move and the next lip-closing sound, if one is coming.
 pub fn plan_move(start: Position, wanted: Position, spare: Size?) -> Move {
-  move = Move { start, target: wanted }
-  if spare is some(ticks) and move.end() > ticks { Move { start, target: shut } } else { move }
+  Move { start, target: if spare is some(ticks) and start >= ticks { shut } else { wanted } }
 }
 
 // How long to hold a vowel that ends `gap` ticks before a lip-closing sound. The jaw gets to open

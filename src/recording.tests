@@ -33,12 +33,13 @@ test "a row has the command that's sent, and what's seen and heard" {
     "15,1000,666,1,1,aa",
     "20,1000,1000,1,1,aa",
   ]
-  expect rows[43..49] == [
-    "210,1000,1000,1,1,aa",
+  expect rows[42..49] == [
+    "205,1000,1000,1,1,aa",
+    "210,0,1000,1,1,aa",
     "215,0,1000,1,1,aa",
-    "220,0,1000,1,1,aa",
-    "225,0,666,1,1,aa",
-    "230,0,333,1,1,aa",
+    "220,0,666,1,1,aa",
+    "225,0,333,1,1,aa",
+    "230,0,0,1,1,aa",
     "235,0,0,1,2,m",
   ]
 }

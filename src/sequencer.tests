@@ -31,10 +31,16 @@ test "a slow motor slows only the vowel before a lip-closing sound" {
   expect lengths("'n-aa n-ax", 30) == [13, 34, 13, 15]
 }
 
-test "the jaw is told to shut just early enough" {
+test "the jaw is told to shut in time, with at most a tick to spare" {
   beats = play(notation.parse_phrase("'aa m-ax"), 10)
-  expect beats[..34].map(beat => beat.jaw.target) == List.filled(25, 9) + List.filled(9, 0)
-  expect beats[33].jaw.start == 1 and beats[34].jaw.start == 0
+  expect beats[..34].map(beat => beat.jaw.target) == List.filled(24, 9) + List.filled(10, 0)
+  expect beats[32].jaw.start == 1 and beats[33].jaw.start == 0
+}
+
+test "once it's told to shut, the jaw isn't told anything else before the lips close" {
+  beats = play(notation.parse_phrase("'b-ao-t-s m"), each(1..=60))
+  targets = beats[14..].map(beat => beat.jaw.target)
+  expect targets[targets.find(shut) else panic("it shuts")..].all(target => target == shut)
 }
 
 // Tries every way that the jaw could move, to see if it can reach `widest` during a vowel and be
