@@ -15,7 +15,11 @@ pub type Travel = Int where 1 <= it <= max_travel
 // One tick of the motor.
 pub data Move { start: Position, target: Position }
 
-pub fn Move.end(self) -> Position { @start + (@target - @start).sign() }
+pub fn Move.end(self) -> Position {
+  claim if @start < @target { result == @start + 1 } else { result == max(@start - 1, @target) }
+
+  @start + (@target - @start).sign()
+}
 
 pub fn position_of(opening: Percent, travel: Travel) -> Position {
   (opening * travel).ceil_div(100)
@@ -30,7 +34,16 @@ pub fn plan_move(start: Position, wanted: Position, spare: Size?) -> Move {
 // How long to hold a vowel that ends `gap` ticks before a lip-closing sound. The jaw gets to open
 // as far as it would have without that sound, and then to shut.
 pub fn vowel_ticks(usual: Size, start: Position, wanted: Position, gap: Size) -> Size {
+  // There's time to open and to shut, and a vowel that's slowed has none left over.
+  claim result >= usual and result + gap >= round_trip(usual, start, wanted)
+  claim result == usual or result + gap == round_trip(usual, start, wanted)
+
   widest = max(start, min(wanted, start + usual))
   opening = widest - start
   max(usual, opening + widest - gap)
+}
+
+// The ticks that it takes to open for a vowel of the usual length, and to shut again.
+pub spec fn round_trip(usual: Int, start: Int, wanted: Int) -> Int {
+  if start >= wanted { start } else { start + 2 * min(wanted - start, usual) }
 }

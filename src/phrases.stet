@@ -68,8 +68,18 @@ pub fn Phrase.opening_at(self, index: Size) -> Percent {
 // Counts the ticks from the start of a frame to the next lip-closing sound. It's none if a vowel or
 // the end comes first.
 pub fn Phrase.ticks_to_closure(self, index: Size) -> Size? {
+  claim match result {
+    some(found) => closure_after(@frames, index) == found
+    none => closure_after(@frames, index) is none
+  }
+
   var ticks: Size = 0
   for at in index..@frames.size {
+    invariant match closure_after(@frames, at) {
+      some(rest) => closure_after(@frames, index) is some(whole) and whole == ticks + rest
+      none => closure_after(@frames, index) is none
+    }
+
     sound = @frames[at].sound
     if sound.closes_lips() { return ticks }
     if sound.is_vowel() { return none }
@@ -77,4 +87,14 @@ pub fn Phrase.ticks_to_closure(self, index: Size) -> Size? {
   }
 
   none
+}
+
+pub spec fn closure_after(frames: [Frame], index: Int) -> Int? {
+  decreases frames.size - index
+  claim if result is some(ticks) { ticks >= 0 }
+
+  frame = try frames.get(index)
+  if frame.sound is :p | :b | :m { return 0 }
+  if frame.sound.is_vowel() { return none }
+  Int(frame.sound.ticks) + (try closure_after(frames, index + 1))
 }

@@ -2,7 +2,7 @@
 //
 // All timing is decided here. The pitch never reaches this module, so it can't change a length.
 import ./jaw { Move, Position, Travel, shut }
-import ./phrases { Frame, Phrase }
+import ./phrases { Frame, Phrase, closure_after }
 
 // One tick of a frame that's being played.
 pub data Note {
@@ -16,14 +16,33 @@ pub data Note {
 } where elapsed < length
 
 // What the toy does in one tick. There's no note between phrases.
-pub data Beat { jaw: Move, note: Note? }
+pub type Beat { pub readonly jaw: Move, pub readonly note: Note? }
+  // The jaw is shut from the start to the end of every p, b and m.
+  claim if @note is some(note) and note.frame.sound is :p | :b | :m {
+    @jaw.start == 0 and @jaw.target == 0
+  }
+
+pub fn Beat.silent(move: Move) -> Beat { Beat { jaw: move, note: none } }
 
 pub type Sequencer {
-  phrases: [Phrase],
+  pub readonly phrases: [Phrase],
   travel: Travel,
-  jaw: Position = shut,
-  upcoming: Note? = none,
-  waiting: Size? = none,
+  pub readonly jaw: Position = shut,
+  pub readonly upcoming: Note? = none,
+  pub readonly waiting: Size? = none,
+}
+  claim if @upcoming is some(note) { is_from(@phrases, note) and can_shut_in_time(@jaw, note) }
+
+spec fn is_from(phrases: [Phrase], note: Note) -> Bool {
+  phrase = phrases.get(note.phrase) else return false
+  phrase.frames.get(note.index) == note.frame
+    and note.gap == closure_after(phrase.frames, note.index + 1)
+}
+
+spec fn can_shut_in_time(position: Int, note: Note) -> Bool {
+  if note.frame.sound.closes_lips() { return position == shut and note.opening == shut }
+  gap = note.gap else return true
+  position <= note.length - note.elapsed + gap
 }
 
 pub fn Sequencer.new(phrases: [Phrase], travel: Travel) -> Sequencer {
@@ -43,6 +62,24 @@ pub fn Sequencer.stop(edit self) { @upcoming = none }
 pub fn Sequencer.is_idle(self) -> Bool { @upcoming is none and @waiting is none and @jaw == shut }
 
 pub fn Sequencer.tick(edit self) -> Beat {
+  claim never allocates
+  claim result.jaw.start == old @jaw and @jaw == result.jaw.end()
+
+  // A waiting phrase cuts in exactly when no syllable is under way. It starts at once, unless the
+  // jaw has to shut first.
+  claim if (old @waiting) is some(phrase) and not is_within_syllable(old @upcoming) {
+    match result.note {
+      some(note) =>
+        note.phrase == phrase and note.index == 0 and note.elapsed == 0 and @waiting is none
+      none => @waiting == phrase and @upcoming is none and @jaw < old @jaw
+    }
+  } else {
+    result.note == old @upcoming and @waiting == old @waiting
+  }
+
+  // No tick of a frame, and no frame of a phrase, is skipped.
+  claim if result.note is some(note) { follows(@phrases, note, @upcoming) }
+
   if @waiting is some(phrase) and is_break(@upcoming) { @change_to(phrase) }
 
   note = @upcoming
@@ -55,6 +92,24 @@ pub fn Sequencer.tick(edit self) -> Beat {
   @jaw = move.end()
   if note is some(playing) { @upcoming = @after(playing) }
   Beat { jaw: move, note }
+}
+
+pub spec fn is_within_syllable(note: Note?) -> Bool {
+  note is some(playing)
+    and playing.frame.sound != :pause
+    and (playing.elapsed > 0 or playing.frame.start is none)
+}
+
+spec fn follows(phrases: [Phrase], note: Note, upcoming: Note?) -> Bool {
+  phrase = phrases.get(note.phrase) else return false
+  is_frame_over = note.elapsed + 1 == note.length
+  next = upcoming else return is_frame_over and note.index + 1 == phrase.frames.size
+  next.phrase == note.phrase
+    and if is_frame_over {
+      next.index == note.index + 1 and next.elapsed == 0
+    } else {
+      next.index == note.index and next.elapsed == note.elapsed + 1 and next.length == note.length
+    }
 }
 
 // Whether a phrase can be dropped just before this note without cutting into a syllable.
@@ -82,6 +137,13 @@ fn Sequencer.after(self, note: Note) -> Note? {
 
 // Plans a frame, given where the jaw is as it starts.
 fn Sequencer.first_note(self, phrase: Size, index: Size) -> Note {
+  // Only the last vowel before a lip-closing sound is slowed, and only by what the jaw needs.
+  claim result.length == @phrases[phrase].usual_ticks(index)
+    or (result.frame.sound.is_vowel()
+      and closure_after(@phrases[phrase].frames, index + 1) is some(ticks)
+      and result.length + ticks
+        == jaw.round_trip(@phrases[phrase].usual_ticks(index), @jaw, result.opening))
+
   playing = @phrases[phrase]
   frame = playing.frames[index]
   opening = jaw.position_of(playing.opening_at(index), @travel)

@@ -4,7 +4,7 @@
 // the voice when the motor acts on it.
 import ./jaw { Position, Travel, shut }
 import ./phrases { Phrase }
-import ./sequencer { Beat, Sequencer, is_break }
+import ./sequencer { Beat, Sequencer, is_break, is_within_syllable }
 
 pub const max_lag = 100
 
@@ -20,8 +20,17 @@ pub type Toy {
   sequencer: Sequencer,
   ahead: Deque<Beat>,  // Commanded but not yet heard, oldest first.
 }
+  // Each beat finds the jaw where the one before left it.
+  claim every at in 0..@ahead.size {
+    @ahead[at].jaw.end() == position_after(@ahead, @sequencer, at + 1)
+  }
 
-const at_rest = Beat { jaw: jaw.Move { start: shut, target: shut }, note: none }
+// Where the jaw will be in some ticks' time.
+spec fn position_after(ahead: Deque<Beat>, planner: Sequencer, ticks: Int) -> Int {
+  if ahead.get(ticks) is some(beat) { beat.jaw.start } else { planner.jaw }
+}
+
+const at_rest = Beat.silent(jaw.Move { start: shut, target: shut })
 
 pub fn Toy.new(phrases: [Phrase], motor: Motor) -> Toy {
   Toy {
@@ -32,19 +41,53 @@ pub fn Toy.new(phrases: [Phrase], motor: Motor) -> Toy {
 
 // Starts a phrase once the syllable that's being heard has finished.
 pub fn Toy.request(edit self, phrase: Size) {
+  claim @sequencer.waiting == phrase
+
+  // The jaw's movements stand.
+  claim @ahead.size == old @ahead.size and @sequencer.jaw == old @sequencer.jaw
+  claim every at in 0..@ahead.size { @ahead[at].jaw == (old @ahead)[at].jaw }
+
+  // The rest of the syllable is kept, and nothing after it.
+  spec remaining = ticks_to_break(old @ahead)
+  claim every at in 0..remaining { @ahead[at].note == (old @ahead)[at].note }
+  claim every at in remaining..@ahead.size { @ahead[at].note is none }
+  claim @sequencer.upcoming == if remaining < @ahead.size { none } else { old @sequencer.upcoming }
+
   // The sequencer may be past that syllable already. Its sounds from there on can be taken back,
   // but the commands that the motor has been sent can't.
-  var is_cut = false
-  for at in 0..@ahead.size {
-    is_cut = is_cut or is_break(@ahead[at].note)
-    if is_cut { @ahead.set(at, Beat { jaw: @ahead[at].jaw, note: none }) }
-  }
-
-  if is_cut { @sequencer.stop() }
+  kept = ticks_to_break(@ahead)
+  for at in kept..@ahead.size { @ahead.set(at, Beat.silent(@ahead[at].jaw)) }
+  if kept < @ahead.size { @sequencer.stop() }
   @sequencer.request(phrase)
 }
 
+// Counts the beats that belong to the syllable that's being heard.
+fn ticks_to_break(ahead: Deque<Beat>) -> Size {
+  claim result <= ahead.size
+  claim every at in 0..result { is_within_syllable(ahead[at].note) }
+  claim result == ahead.size or not is_within_syllable(ahead[result].note)
+
+  for at, beat in ahead {
+    if is_break(beat.note) { return at }
+  }
+
+  ahead.size
+}
+
 pub fn Toy.tick(edit self) -> Tick {
+  // Beats are heard in order, each of them exactly the lag after its command was sent.
+  claim @ahead.size == old @ahead.size
+  claim every at in 1..@ahead.size { @ahead[at - 1] == (old @ahead)[at] }
+  claim if (old @ahead).first() is some(oldest) { result.beat == oldest }
+  claim result.command == (@ahead.last() else result.beat).jaw.target
+  claim if is_within_syllable(old @sequencer.upcoming) {
+    (@ahead.last() else result.beat).note == old @sequencer.upcoming
+  }
+
+  // So a motor that obeys the commands is where the beat says that it is.
+  claim result.beat.jaw.start == position_after(old @ahead, old @sequencer, 0)
+  claim result.beat.jaw.end() == position_after(@ahead, @sequencer, 0)
+
   planned = @sequencer.tick()
   @ahead.push_back(planned)
   beat = @ahead.pop_front() else panic("a beat was just added")
