@@ -5,3 +5,16 @@ set -eu
 "$PROGRAM" pack "$(dirname "$0")/../examples/robot.txt" --out robot.rom
 test "$(wc -c < robot.rom)" -le 4096
 test "$("$PROGRAM" list robot.rom | wc -l)" -eq 100
+
+# One phrase that fills the ROM, with the slowest motor.
+{ yes '^m-aa' | head -n 2043 | tr '\n' ' '; echo m; } > long.txt
+test "$("$PROGRAM" pack long.txt --out long.rom)" = "1 phrase in 4096 of 4096 bytes"
+"$PROGRAM" say long.rom 1 --jaw-travel 2000 --jaw-lag 500 --audio long.wav --jaw long.csv
+test "$(wc -c < long.wav)" -eq $((44 + 100 * ($(wc -l < long.csv) - 1)))
+
+# A WAV file can't last a year.
+code=0
+"$PROGRAM" say robot.rom --interrupt 1@31536000000 --audio a.wav --jaw a.csv 2> error || code=$?
+test "$code" -eq 1
+test ! -e a.wav
+grep -q 'too long for a WAV file' error
