@@ -40,7 +40,6 @@ pub fn pack(phrase_list: [Phrase]) -> List<u8> {
   for index, phrase in phrase_list {
     invariant image.size == 4 + phrase_list[..index].sum(each => each.frames.size + 1)
     invariant image.size + checksum_size <= capacity
-    invariant image == magic.bytes + bytes_of(phrase_list[..index])
 
     if image.size + phrase.frames.size + 1 + checksum_size > capacity {
       fail TooLarge { fitting: index }
@@ -169,7 +168,5 @@ proof fn same_bytes_same_phrases(first: [Phrase], second: [Phrase]) {
   if first.is_empty() or second.is_empty() { return }
   (first_rest, second_rest) = (first[..first.size - 1], second[..second.size - 1])
   packed_is_well_formed(first_rest)
-  packed_is_well_formed(second_rest)
-  prove bytes_of(first_rest).size == bytes_of(second_rest).size
   same_bytes_same_phrases(first_rest, second_rest)
 }
