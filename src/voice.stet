@@ -5,7 +5,6 @@
 //   hiss ---------------------------+ (friction)
 //
 // Friction skips two resonators because it's made at the front of the mouth.
-import arrays
 import math { pi }
 import ./sounds { Percent, tick_ms }
 
@@ -44,7 +43,8 @@ const friction_gain = 4
 pub fn Voice.render(edit self, controls: Controls) -> [i16; tick_samples] {
   claim never allocates
 
-  tunings = arrays.map(controls.resonances, tune)
+  resonances = controls.resonances
+  tunings = [tune(resonances[0]), tune(resonances[1]), tune(resonances[2])]
   step = controls.pitch * cycle / (10 * sample_rate)
 
   // Above 110 Hz, the pulses are made softer as they crowd together. Making lower ones louder would
