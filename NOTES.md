@@ -22,3 +22,14 @@ SPEC.md is a short brief. These are the readings that were chosen.
 6. The toy says what was written: a ROM gives back the phrases that were packed, and a damaged one
    is refused.
 7. The voice never overflows or clips, whatever the sounds and the pitch.
+
+## Other rules
+- An interrupted phrase isn't resumed. The playlist goes on with its next phrase afterward.
+- An interruption doesn't wait for a pause, and it replaces a phrase that hasn't been heard yet.
+- A request is noticed at the next 5 ms tick. No phrase is heard until the motor's lag after its
+  request, so the audio begins with that much silence.
+- An interrupting phrase waits in silence if the jaw is too far open for a p, b or m at its start.
+- Once a phrase has ended and the jaw has shut, 250 ms of silence follow, unless it's interrupted.
+- A syllable may have no vowel, as in `hh-m-m`. The names of sounds can be in either case.
+- A file with no phrases is refused, and so is audio past a WAV file's limit of about 59 hours.
+- No command overwrites its own input. Outputs have to be files, and can't be pipes.
