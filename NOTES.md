@@ -5,7 +5,8 @@ SPEC.md is a short brief. These are the readings that were chosen.
 
 - **When is slowing necessary?** A jaw that never opened would always be shut in time. So the jaw
   has to open as far as the last vowel before a lip-closing sound asks, and only then may it shut.
-  That vowel is held longer if there isn't time for both.
+  That vowel is held longer if there isn't time for both. A motor that's too slow to open that far
+  in the vowel's usual length opens as far as it can in that time, as it does for any other vowel.
 - **What is the motor?** A position servo that moves at a steady speed, and obeys each command after
   a fixed lag. Both are options.
 - **What if two phrases wait for the same syllable to finish?** The later one is spoken, and the

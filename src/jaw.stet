@@ -22,6 +22,9 @@ pub fn Move.end(self) -> Position {
 }
 
 pub fn position_of(opening: Percent, travel: Travel) -> Position {
+  // It's rounded up, so that a small opening isn't lost on a quick motor.
+  claim result <= travel and 0 <= 100 * result - opening * travel < 100
+
   (opening * travel).ceil_div(100)
 }
 

@@ -52,6 +52,9 @@ pub fn Phrase.ends_clause_at(self, index: Size) -> Bool {
 pub fn Phrase.usual_ticks(self, index: Size) -> Size {
   require index < @frames.size
 
+  claim result > 0
+  claim if not @frames[index].sound.is_vowel() { result == @frames[index].sound.ticks }
+
   sound = @frames[index].sound
   if not sound.is_vowel() { return sound.ticks }
   drawl = if @ends_clause_at(index) { 135 } else { 100 }
@@ -61,6 +64,9 @@ pub fn Phrase.usual_ticks(self, index: Size) -> Size {
 // How far the jaw drops for a frame, if it has time to.
 pub fn Phrase.opening_at(self, index: Size) -> Percent {
   require index < @frames.size
+
+  // A jaw that was never asked to open would always be shut in time.
+  claim if @frames[index].sound.is_vowel() { result >= 20 }
 
   @frames[index].sound.opening * @stress_at(index).opening / 100
 }

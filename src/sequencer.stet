@@ -11,6 +11,7 @@ pub data Note {
   frame: Frame,
   elapsed: Size,
   length: Size,
+  jaw_at_start: Position,
   opening: Position,
   gap: Size?,  // The ticks from this frame's end to a lip-closing sound, if no vowel comes first.
 } where elapsed < length
@@ -26,17 +27,52 @@ pub fn Beat.silent(move: Move) -> Beat { Beat { jaw: move, note: none } }
 
 pub type Sequencer {
   pub readonly phrases: [Phrase],
-  travel: Travel,
+  pub readonly travel: Travel,
   pub readonly jaw: Position = shut,
   pub readonly upcoming: Note? = none,
   pub readonly waiting: Size? = none,
 }
-  claim if @upcoming is some(note) { is_from(@phrases, note) and can_shut_in_time(@jaw, note) }
+  claim @jaw <= @travel
+  claim if @upcoming is some(note) {
+    is_planned(@phrases, @travel, note)
+      and can_shut_in_time(@jaw, note)
+      and is_opening(@phrases, note, note.elapsed, @jaw)
+  }
 
-spec fn is_from(phrases: [Phrase], note: Note) -> Bool {
+// The note is one of its phrase's frames. It has its usual length, unless it's the last vowel
+// before a lip-closing sound and the jaw needs longer to open and shut. Then it has just that long.
+pub spec fn is_planned(phrases: [Phrase], travel: Travel, note: Note) -> Bool {
   phrase = phrases.get(note.phrase) else return false
-  phrase.frames.get(note.index) == note.frame
+  frame = phrase.frames.get(note.index) else return false
+  usual = phrase.usual_ticks(note.index)
+  note.frame == frame
     and note.gap == closure_after(phrase.frames, note.index + 1)
+    and note.opening == jaw.position_of(phrase.opening_at(note.index), travel)
+    and note.length
+      == if frame.sound.is_vowel() and note.gap is some(gap) {
+        max(usual, jaw.round_trip(usual, note.jaw_at_start, note.opening) - gap)
+      } else {
+        usual
+      }
+}
+
+// From the start of a vowel, the jaw opens at full speed until it's as wide as the vowel asks, or
+// the vowel's usual length is over. No lip-closing sound cuts that short.
+pub spec fn is_opening(phrases: [Phrase], note: Note, elapsed: Int, position: Int) -> Bool {
+  phrase = phrases.get(note.phrase) else return false
+  if note.index >= phrase.frames.size { return false }
+  rise = min(note.opening - note.jaw_at_start, phrase.usual_ticks(note.index))
+  is_rising = elapsed == 0 or (note.frame.sound.is_vowel() and elapsed <= rise)
+  not is_rising or position == note.jaw_at_start + elapsed
+}
+
+// A beat keeps to its frame's plan, and never drives the jaw past wide open.
+pub spec fn is_as_planned(phrases: [Phrase], travel: Travel, beat: Beat) -> Bool {
+  if beat.jaw.start > travel or beat.jaw.target > travel { return false }
+  note = beat.note else return true
+  is_planned(phrases, travel, note)
+    and is_opening(phrases, note, note.elapsed, beat.jaw.start)
+    and is_opening(phrases, note, note.elapsed + 1, beat.jaw.end())
 }
 
 spec fn can_shut_in_time(position: Int, note: Note) -> Bool {
@@ -64,6 +100,7 @@ pub fn Sequencer.is_idle(self) -> Bool { @upcoming is none and @waiting is none 
 pub fn Sequencer.tick(edit self) -> Beat {
   claim never allocates
   claim result.jaw.start == old @jaw and @jaw == result.jaw.end()
+  claim is_as_planned(@phrases, @travel, result)
 
   // A waiting phrase cuts in exactly when no syllable is under way. It starts at once, unless the
   // jaw has to shut first.
@@ -82,7 +119,7 @@ pub fn Sequencer.tick(edit self) -> Beat {
 
   if @waiting is some(phrase) and is_break(@upcoming) { @change_to(phrase) }
 
-  note = @upcoming
+  note = @upcoming.take()
   move = if note is some(playing) {
     playing.move_from(@jaw)
   } else {
@@ -137,12 +174,8 @@ fn Sequencer.after(self, note: Note) -> Note? {
 
 // Plans a frame, given where the jaw is as it starts.
 fn Sequencer.first_note(self, phrase: Size, index: Size) -> Note {
-  // Only the last vowel before a lip-closing sound is slowed, and only by what the jaw needs.
-  claim result.length == @phrases[phrase].usual_ticks(index)
-    or (result.frame.sound.is_vowel()
-      and closure_after(@phrases[phrase].frames, index + 1) is some(ticks)
-      and result.length + ticks
-        == jaw.round_trip(@phrases[phrase].usual_ticks(index), @jaw, result.opening))
+  claim result.phrase == phrase and result.index == index and result.elapsed == 0
+  claim result.jaw_at_start == @jaw and is_planned(@phrases, @travel, result)
 
   playing = @phrases[phrase]
   frame = playing.frames[index]
@@ -155,7 +188,7 @@ fn Sequencer.first_note(self, phrase: Size, index: Size) -> Note {
     usual
   }
 
-  Note { phrase, index, frame, elapsed: 0, length, opening, gap }
+  Note { phrase, index, frame, elapsed: 0, length, jaw_at_start: @jaw, opening, gap }
 }
 
 fn Note.move_from(self, start: Position) -> Move {

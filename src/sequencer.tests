@@ -31,6 +31,13 @@ test "a slow motor slows only the vowel before a lip-closing sound" {
   expect lengths("'n-aa n-ax", 30) == [13, 34, 13, 15]
 }
 
+test "a very slow motor opens for the vowel's usual length, and then has to come back" {
+  beats = play(notation.parse_phrase("'aa m-ax"), 400)
+  expect beats[..68].map(beat => beat.jaw.end())
+    == List.filled_by(34, at => at + 1) + List.filled_by(34, at => 33 - at)
+  expect beats[68].note?.frame.sound == :m
+}
+
 test "the jaw is told to shut in time, with at most a tick to spare" {
   beats = play(notation.parse_phrase("'aa m-ax"), 10)
   expect beats[..34].map(beat => beat.jaw.target) == List.filled(24, 9) + List.filled(10, 0)
