@@ -4,7 +4,8 @@
 // the voice when the motor acts on it.
 import ./jaw { Position, Travel, shut }
 import ./phrases { Phrase }
-import ./sequencer { Beat, Sequencer, is_break, is_within_syllable }
+import ./sequencer { Beat, Sequencer, is_as_planned, is_break, is_within_syllable }
+import ./servo { Servo }
 
 pub const max_lag = 100
 
@@ -19,7 +20,15 @@ pub data Tick { command: Position, beat: Beat }
 pub type Toy {
   sequencer: Sequencer,
   ahead: Deque<Beat>,  // Commanded but not yet heard, oldest first.
+  pub readonly servo: ProofOnly<Servo>,
 }
+  claim every beat in @ahead { is_as_planned(@sequencer.phrases, @sequencer.travel, beat) }
+
+  // The motor is about to make the moves that are ahead.
+  claim @servo.position == position_after(@ahead, @sequencer, 0)
+  claim @servo.unheeded.size == @ahead.size
+    and every at in 0..@ahead.size { @servo.unheeded[at] == @ahead[at].jaw.target }
+
   // Each beat finds the jaw where the one before left it.
   claim every at in 0..@ahead.size {
     @ahead[at].jaw.end() == position_after(@ahead, @sequencer, at + 1)
@@ -30,20 +39,33 @@ spec fn position_after(ahead: Deque<Beat>, planner: Sequencer, ticks: Int) -> In
   if ahead.get(ticks) is some(beat) { beat.jaw.start } else { planner.jaw }
 }
 
+// What a toy was built with, which never changes.
+pub spec data Setup { phrases: [Phrase], travel: Travel, lag: Int }
+
+pub spec fn Toy.setup(self) -> Setup {
+  Setup { phrases: @sequencer.phrases, travel: @sequencer.travel, lag: @ahead.size }
+}
+
 const at_rest = Beat.silent(jaw.Move { start: shut, target: shut })
 
 pub fn Toy.new(phrases: [Phrase], motor: Motor) -> Toy {
+  claim result.setup() == Setup { phrases, travel: motor.travel, lag: motor.lag }
+  claim result.servo.is_at_rest(motor.lag)
+
   Toy {
     sequencer: Sequencer(phrases, motor.travel),
     ahead: Deque.of(List.filled(motor.lag, at_rest)),
+    servo: proof_only(Servo { position: 0, unheeded: range_list(0, motor.lag).map(_ => 0) }),
   }
 }
 
 // Starts a phrase once the syllable that's being heard has finished.
 pub fn Toy.request(edit self, phrase: Size) {
   claim @sequencer.waiting == phrase
+  claim @setup() == (old self).setup()
 
   // The jaw's movements stand.
+  claim @servo == old @servo
   claim @ahead.size == old @ahead.size and @sequencer.jaw == old @sequencer.jaw
   claim every at in 0..@ahead.size { @ahead[at].jaw == (old @ahead)[at].jaw }
 
@@ -87,8 +109,15 @@ pub fn Toy.tick(edit self) -> Tick {
   // So a motor that obeys the commands is where the beat says that it is.
   claim result.beat.jaw.start == position_after(old @ahead, old @sequencer, 0)
   claim result.beat.jaw.end() == position_after(@ahead, @sequencer, 0)
+  claim @servo == (old @servo).after(result.command)
+  claim result.beat.jaw.start == old @servo.position and result.beat.jaw.end() == @servo.position
+
+  claim @setup() == (old self).setup()
+  claim is_as_planned(@sequencer.phrases, @sequencer.travel, result.beat)
+  claim result.command <= @sequencer.travel
 
   planned = @sequencer.tick()
+  @servo = proof_only(@servo.after(planned.jaw.target))
   @ahead.push_back(planned)
   beat = @ahead.pop_front() else panic("a beat was just added")
   Tick { command: planned.jaw.target, beat }
