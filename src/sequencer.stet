@@ -137,7 +137,7 @@ pub spec fn is_within_syllable(note: Note?) -> Bool {
     and (playing.elapsed > 0 or playing.frame.start is none)
 }
 
-spec fn follows(phrases: [Phrase], note: Note, upcoming: Note?) -> Bool {
+pub spec fn follows(phrases: [Phrase], note: Note, upcoming: Note?) -> Bool {
   phrase = phrases.get(note.phrase) else return false
   is_frame_over = note.elapsed + 1 == note.length
   next = upcoming else return is_frame_over and note.index + 1 == phrase.frames.size
@@ -145,7 +145,10 @@ spec fn follows(phrases: [Phrase], note: Note, upcoming: Note?) -> Bool {
     and if is_frame_over {
       next.index == note.index + 1 and next.elapsed == 0
     } else {
-      next.index == note.index and next.elapsed == note.elapsed + 1 and next.length == note.length
+      next.index == note.index
+        and next.elapsed == note.elapsed + 1
+        and next.length == note.length
+        and next.jaw_at_start == note.jaw_at_start
     }
 }
 

@@ -3,6 +3,7 @@
 // The sequencer runs ahead by the motor's lag. Each of its beats goes to the motor at once, and to
 // the voice when the motor acts on it.
 import ./jaw { Position, Travel, shut }
+import ./listener { Listener, Request, agrees_on_syllables, goes_on, is_first, is_syllable_over }
 import ./phrases { Phrase }
 import ./sequencer { Beat, Sequencer, is_as_planned, is_break, is_within_syllable }
 import ./servo { Servo }
@@ -21,6 +22,9 @@ pub type Toy {
   sequencer: Sequencer,
   ahead: Deque<Beat>,  // Commanded but not yet heard, oldest first.
   pub readonly servo: ProofOnly<Servo>,
+
+  // A listener as of now, and after each of the beats that are ahead.
+  listeners: ProofOnly<List<Listener>>,
 }
   claim every beat in @ahead { is_as_planned(@sequencer.phrases, @sequencer.travel, beat) }
 
@@ -33,6 +37,43 @@ pub type Toy {
   claim every at in 0..@ahead.size {
     @ahead[at].jaw.end() == position_after(@ahead, @sequencer, at + 1)
   }
+
+  // Each beat is what the listener will expect, and so is the sequencer's next one.
+  claim @listeners.size == @ahead.size + 1
+  claim every at in 0..@ahead.size {
+    @listeners[at].expects(@sequencer.phrases, @ahead[at])
+      and @listeners[at + 1] == @listeners[at].after(@ahead[at])
+  }
+  claim is_in_step(@sequencer, @listeners[@ahead.size])
+
+  // Once the lag is over, each tick of silence brings the jaw a step nearer to shut.
+  claim if @listeners[0].request is some(request) {
+    request.lag_left >= 0
+      and (request.silence + request.lag_left <= @ahead.size
+        or (request.lag_left == 0
+          and @listeners[0].heard is none
+          and request.silence + @servo.position <= @ahead.size + @sequencer.travel))
+  }
+
+spec fn is_in_step(planner: Sequencer, last: Listener) -> Bool {
+  if last.request is some(request) {
+    if not (planner.waiting is some(phrase)
+        and phrase == request.phrase
+        and request.lag_left == 0) {
+      return false
+    }
+
+    if is_syllable_over(planner.phrases, last.heard) {
+      return not is_within_syllable(planner.upcoming)
+    }
+  } else if planner.waiting is not none {
+    return false
+  }
+
+  goes_on(planner.phrases, last.heard, planner.upcoming)
+}
+
+pub spec fn Toy.listener(self) -> Listener { @listeners[0] }
 
 // Where the jaw will be in some ticks' time.
 spec fn position_after(ahead: Deque<Beat>, planner: Sequencer, ticks: Int) -> Int {
@@ -51,17 +92,22 @@ const at_rest = Beat.silent(jaw.Move { start: shut, target: shut })
 pub fn Toy.new(phrases: [Phrase], motor: Motor) -> Toy {
   claim result.setup() == Setup { phrases, travel: motor.travel, lag: motor.lag }
   claim result.servo.is_at_rest(motor.lag)
+  claim result.listener() == Listener { heard: none, request: none }
 
   Toy {
     sequencer: Sequencer(phrases, motor.travel),
     ahead: Deque.of(List.filled(motor.lag, at_rest)),
     servo: proof_only(Servo { position: 0, unheeded: range_list(0, motor.lag).map(_ => 0) }),
+    listeners: proof_only(
+      range_list(0, motor.lag + 1).map(_ => Listener { heard: none, request: none })
+    ),
   }
 }
 
 // Starts a phrase once the syllable that's being heard has finished.
 pub fn Toy.request(edit self, phrase: Size) {
   claim @sequencer.waiting == phrase
+  claim @listener() == (old self).listener().asking(phrase, @setup().lag)
   claim @setup() == (old self).setup()
 
   // The jaw's movements stand.
@@ -78,9 +124,37 @@ pub fn Toy.request(edit self, phrase: Size) {
   // The sequencer may be past that syllable already. Its sounds from there on can be taken back,
   // but the commands that the motor has been sent can't.
   kept = ticks_to_break(@ahead)
+  spec (phrases, listeners, ahead) = (@sequencer.phrases, @listeners, @ahead)
+  prove every at in 0..kept {
+    not is_syllable_over(phrases, listeners[at].heard)
+      and goes_on(phrases, listeners[at].heard, ahead[at].note)
+      and ahead[at].note is some(note)
+      and not is_first(note)
+  } by {
+    agrees_on_syllables(listeners[at], phrases, @sequencer.travel, ahead[at])
+  }
+
+  prove if kept < ahead.size { is_syllable_over(phrases, listeners[kept].heard) } by {
+    agrees_on_syllables(listeners[kept], phrases, @sequencer.travel, ahead[kept])
+  }
+
+  prove every at in 0..ahead.size { listeners[at + 1].heard == ahead[at].note }
+
   for at in kept..@ahead.size { @ahead.set(at, Beat.silent(@ahead[at].jaw)) }
   if kept < @ahead.size { @sequencer.stop() }
   @sequencer.request(phrase)
+
+  @listeners = proof_only(
+    range_list(0, @ahead.size + 1).map(at => Listener {
+      heard: if at <= kept { @listeners[at].heard } else { none },
+      request: Request { phrase, lag_left: @ahead.size - at, silence: max(at - kept, 0) },
+    })
+  )
+
+  prove every at in 0..kept { @listeners[at].expects(phrases, @ahead[at]) }
+  prove every at in kept..ahead.size { @listeners[at].expects(phrases, @ahead[at]) }
+  prove every at in 0..kept { @listeners[at + 1] == @listeners[at].after(@ahead[at]) }
+  prove every at in kept..ahead.size { @listeners[at + 1] == @listeners[at].after(@ahead[at]) }
 }
 
 // Counts the beats that belong to the syllable that's being heard.
@@ -116,11 +190,54 @@ pub fn Toy.tick(edit self) -> Tick {
   claim is_as_planned(@sequencer.phrases, @sequencer.travel, result.beat)
   claim result.command <= @sequencer.travel
 
+  claim (old self).listener().expects(@sequencer.phrases, result.beat)
+  claim @listener() == (old self).listener().after(result.beat)
+
+  // However the motor is set, a request is met after no more silence than its lag and its travel.
+  claim if @listener().request is some(request) {
+    request.silence <= @setup().lag + @setup().travel
+  }
+
   planned = @sequencer.tick()
+  @listeners = proof_only((@listeners + [@listeners[@ahead.size].after(planned)])[1..])
   @servo = proof_only(@servo.after(planned.jaw.target))
   @ahead.push_back(planned)
   beat = @ahead.pop_front() else panic("a beat was just added")
   Tick { command: planned.jaw.target, beat }
 }
 
-pub fn Toy.is_idle(self) -> Bool { @sequencer.is_idle() and @ahead.all(beat => beat == at_rest) }
+// Whether all that was asked for has been said, and the jaw has shut.
+pub spec fn Toy.has_finished(self) -> Bool {
+  @listener().has_heard_all(@sequencer.phrases) and @servo.position == 0
+}
+
+pub fn Toy.is_idle(self) -> Bool {
+  claim result == @has_finished()
+
+  proof rests_once_finished(self, @ahead.size)
+  proof request_outlasts_rest(self, @ahead.size)
+  @sequencer.is_idle() and @ahead.all(beat => beat == at_rest)
+}
+
+proof fn rests_once_finished(toy: Toy, ticks: Int) {
+  require 0 <= ticks <= toy.ahead.size
+
+  claim if toy.has_finished() {
+    toy.listeners[ticks].has_heard_all(toy.sequencer.phrases)
+      and position_after(toy.ahead, toy.sequencer, ticks) == 0
+      and every at in 0..ticks { toy.ahead[at] == at_rest }
+  }
+
+  if ticks > 0 { rests_once_finished(toy, ticks - 1) }
+}
+
+proof fn request_outlasts_rest(toy: Toy, ticks: Int) {
+  require 0 <= ticks <= toy.ahead.size
+
+  claim if toy.listener().request is not none
+      and every at in 0..ticks { toy.ahead[at] == at_rest } {
+    toy.listeners[ticks].request is not none
+  }
+
+  if ticks > 0 { request_outlasts_rest(toy, ticks - 1) }
+}

@@ -55,6 +55,12 @@ test "an interruption that starts with the lips waits for the jaw" {
   expect hear(quick, [(0, 0), (80, 2)]) == "n@4 aa@17 m@51 d@67 aa@79 b@114 iy@128"
 }
 
+test "the longest wait for a phrase is the motor's lag and then its whole travel" {
+  // The first ^aa lasts 43 ticks and leaves the jaw wide open, and the second has been commanded.
+  ticks = run(notation.parse("^aa ^aa\n'b-iy"), Motor { travel: 30, lag: 10 }, [(0, 0), (53, 1)])
+  expect heard(ticks) == "aa@10 b@{53 + 10 + 30} iy@107"
+}
+
 test "of two phrases that wait for one syllable, the later is spoken" {
   expect hear(quick, [(0, 0), (20, 1), (each(0, 10, 43), 2)]) == "n@4 aa@17 m@51 b@67 iy@81"
 }
