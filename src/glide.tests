@@ -1,5 +1,5 @@
 import ./notation
-import ./performance { Script }
+import ./performance { Performance, Script }
 import ./samples { Sample }
 import ./toy { Motor }
 import ./voice { Voice }
@@ -9,10 +9,12 @@ fn controls_of(phrase: Phrase, pitch: Pitch = 100) -> List<(Sound, Controls)> {
   rom: List<Phrase> = [phrase]
   var glider = Glider(rom), found = List<(Sound, Controls)>()
   script = Script { playlist: [0], interruptions: [] }
-  performance.perform(rom, Motor { travel: 20, lag: 0 }, script, tick => {
+  var show = Performance(rom, Motor { travel: 20, lag: 0 }, script)
+  while not show.is_over() {
+    tick = show.tick()
     controls = glider.controls(tick.beat.note, pitch)
     if tick.beat.note is some(note) { found.push((note.frame.sound, controls)) }
-  })
+  }
 
   found
 }

@@ -10,13 +10,15 @@ fn timeline(playlist: [Size], interruptions: [(Size, Size)]) -> Text {
   }
 
   var text = "", now_ms = 0
-  perform(rom, Motor { travel: 10, lag: 4 }, script, tick => {
+  var show = Performance(rom, Motor { travel: 10, lag: 4 }, script)
+  while not show.is_over() {
+    tick = show.tick()
     if tick.beat.note is some(note) and note.index == 0 and note.elapsed == 0 {
       text.add("{note.phrase}@{now_ms} ")
     }
 
     now_ms += 5
-  })
+  }
 
   "{text}end@{now_ms}"
 }

@@ -1,7 +1,7 @@
 // Writes a performance as a WAV file of its audio, and a CSV file of its jaw movements.
 import ./glide { Glider, Pitch }
 import ./jaw { Position, Travel }
-import ./performance { Script }
+import ./performance { Performance, Script }
 import ./phrases { Phrase }
 import ./sounds { tick_ms }
 import ./toy { Motor }
@@ -16,30 +16,33 @@ const max_ticks = (u32.max_value() - header_size) / (tick_samples * sample_size)
 pub data TooLong {}
 
 // Its length is settled here, before any pitch is chosen.
-pub type Recording { phrases: [Phrase], motor: Motor, script: Script, pub readonly ticks: Size }
+pub type Recording { phrases: [Phrase], motor: Motor, start: Performance, pub readonly ticks: Size }
   where ticks <= max_ticks
 
-pub fn Recording.new(phrases: [Phrase], motor: Motor, take script: Script) -> Recording {
-  var ticks = 0
-  performance.perform(phrases, motor, script, _ => {
+pub fn Recording.new(phrases: [Phrase], motor: Motor, script: Script) -> Recording {
+  start = Performance(phrases, motor, script)
+  var show = copy start, ticks = 0
+  while not show.is_over() {
     if ticks == max_ticks { fail TooLong {} }
+    _ = show.tick()
     ticks += 1
-  })
+  }
 
-  Recording { phrases, motor, script, ticks }
+  Recording { phrases, motor, start, ticks }
 }
 
 pub fn Recording.write_audio<E>(self, pitch: Pitch, add: fn([u8]) fails E) {
   add(wav_header(@ticks * tick_samples * sample_size))
-  var glider = Glider(@phrases), speaker = Voice()
+  var show = copy @start, glider = Glider(@phrases), speaker = Voice()
   var bytes = [u8(0); tick_samples * sample_size]
-  performance.perform(@phrases, @motor, @script, tick => {
+  for _ in 0..@ticks {
+    tick = show.tick()
     for at, sample in speaker.render(glider.controls(tick.beat.note, pitch)) {
       bytes.store_le16(at * sample_size, u16.wrap(sample))
     }
 
     add(bytes)
-  })
+  }
 }
 
 fn wav_header(data_size: Size) -> List<u8> {
@@ -60,12 +63,13 @@ fn wav_header(data_size: Size) -> List<u8> {
 
 pub fn Recording.write_jaw<E>(self, add: fn([u8]) fails E) {
   add("ms,command,position,phrase,frame,sound\n")
-  var now_ms = 0, row = ""
-  performance.perform(@phrases, @motor, @script, tick => {
+  var show = copy @start, row = ""
+  for at in 0..@ticks {
+    tick = show.tick()
     command = thousandths(tick.command, @motor.travel)
     position = thousandths(tick.beat.jaw.start, @motor.travel)
     row.clear()
-    row.add("{now_ms},{command},{position},")
+    row.add("{at * tick_ms},{command},{position},")
     if tick.beat.note is some(note) {
       row.add("{note.phrase + 1},{note.index + 1},{note.frame.sound.name}\n")
     } else {
@@ -73,8 +77,7 @@ pub fn Recording.write_jaw<E>(self, add: fn([u8]) fails E) {
     }
 
     add(row)
-    now_ms += tick_ms
-  })
+  }
 }
 
 // Rounding down means that the motor never opens further than the plan allowed time for.
