@@ -122,3 +122,30 @@ pub spec fn Performance.listener(self) -> Listener {
 
   if @is_playlists_turn() { listener.asking(@playlist[@played], lag) } else { listener }
 }
+
+// A performance always runs the same way, so these name its moments for any code that runs it.
+// They're none only if the toy would have panicked.
+pub spec fn Performance.after(self, ticks: Int) -> Performance? {
+  decreases ticks
+
+  if ticks <= 0 { return self }
+  (try ticked(try @after(ticks - 1))).0
+}
+
+pub spec fn Performance.tick_at(self, at: Int) -> Tick? { (try ticked(try @after(at))).1 }
+
+pub spec fn Performance.is_at(self, start: Performance, ticks: Int) -> Bool {
+  start.after(ticks) is some(expected) and identical(self, expected)
+}
+
+// Whether the performance is over after exactly this many ticks.
+pub spec fn Performance.lasts(self, ticks: Int) -> Bool {
+  every at in 0..=ticks { @after(at) is some(show) and show.is_over() == (at == ticks) }
+}
+
+// Proofs can't call `tick` itself, since it edits the performance.
+fn ticked(before: Performance) -> (Performance, Tick)? {
+  var show = copy before
+  tick = show.tick()
+  (show, tick)
+}

@@ -4,7 +4,7 @@ import ./jaw { Position, Travel }
 import ./performance { Performance, Script }
 import ./phrases { Phrase }
 import ./sounds { tick_ms }
-import ./toy { Motor }
+import ./toy { Motor, Setup }
 import ./voice { Voice, sample_rate, tick_samples }
 
 const sample_size = 2
@@ -18,11 +18,19 @@ pub data TooLong {}
 // Its length is settled here, before any pitch is chosen.
 pub type Recording { phrases: [Phrase], motor: Motor, start: Performance, pub readonly ticks: Size }
   where ticks <= max_ticks
+  claim @start.lasts(@ticks)
+  claim @start.toy.setup() == Setup { phrases: @phrases, travel: @motor.travel, lag: @motor.lag }
+  claim @start.toy.servo.is_at_rest(@motor.lag)
 
 pub fn Recording.new(phrases: [Phrase], motor: Motor, script: Script) -> Recording {
+  claim if succeeds { identical(result.start, Performance(phrases, motor, script)) }
+
   start = Performance(phrases, motor, script)
   var show = copy start, ticks = 0
   while not show.is_over() {
+    invariant show.is_at(start, ticks)
+    invariant every at in 0..ticks { start.after(at) is some(earlier) and not earlier.is_over() }
+
     if ticks == max_ticks { fail TooLong {} }
     _ = show.tick()
     ticks += 1
@@ -46,6 +54,9 @@ pub fn Recording.write_audio<E>(self, pitch: Pitch, add: fn([u8]) fails E) {
 }
 
 fn wav_header(data_size: Size) -> List<u8> {
+  claim result.size == 44
+  claim result.load_le32(4) == 36 + data_size and result.load_le32(40) == data_size
+
   var header = copy "RIFF".bytes
   header.put_le32(u32(header_size - 8 + data_size))
   header.extend("WAVEfmt ")
@@ -82,3 +93,20 @@ pub fn Recording.write_jaw<E>(self, add: fn([u8]) fails E) {
 
 // Rounding down means that the motor never opens further than the plan allowed time for.
 fn thousandths(position: Position, travel: Travel) -> Int { position * 1000 / travel }
+
+// All that `write_audio` writes, in one piece, so that claims can be made about it.
+pub fn Recording.audio_bytes(self, pitch: Pitch) -> List<u8> {
+  // At any pitch, the WAV file has 50 samples for each tick, and its header says so.
+  claim result.size == 44 + 100 * @ticks
+  claim result.load_le32(4) == result.size - 8 and result.load_le32(40) == result.size - 44
+
+  var file = List<u8>()
+  @write_audio(pitch, piece => file.extend(piece))
+  file
+}
+
+pub proof fn pitch_never_changes_length(recording: Recording, first: Pitch, second: Pitch) {
+  claim if recording.audio_bytes(first) returns one {
+    if recording.audio_bytes(second) returns other { one.size == other.size }
+  }
+}

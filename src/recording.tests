@@ -2,12 +2,6 @@ import codec
 import ./notation
 import ./samples { Sample }
 
-fn audio(recording: Recording, pitch: Pitch) -> List<u8> {
-  var bytes = List<u8>()
-  recording.write_audio(pitch, piece => bytes.extend(piece))
-  bytes
-}
-
 fn jaw_rows(recording: Recording) -> Text {
   var bytes = List<u8>()
   recording.write_jaw(piece => bytes.extend(piece))
@@ -58,7 +52,7 @@ test "the pitch doesn't change the number of samples" (
   }
 
   recording = Recording(rom, motor, script)
-  (first, second) = (audio(recording, low), audio(recording, high))
+  (first, second) = (recording.audio_bytes(low), recording.audio_bytes(high))
   expect first.size == second.size and (first == second) == (low == high)
   expect first.size == 44 + first.load_le32(40)
   expect first.size == 44 + 100 * (jaw_rows(recording).lines().size - 1)
