@@ -76,6 +76,8 @@ pub fn Recording.write_jaw<E>(self, add: fn([u8]) fails E) {
   add("ms,command,position,phrase,frame,sound\n")
   var show = copy @start, row = ""
   for at in 0..@ticks {
+    invariant show.is_at(@start, at)
+
     tick = show.tick()
     command = thousandths(tick.command, @motor.travel)
     position = thousandths(tick.beat.jaw.start, @motor.travel)
@@ -87,6 +89,7 @@ pub fn Recording.write_jaw<E>(self, add: fn([u8]) fails E) {
       row.add(",,\n")
     }
 
+    prove row.bytes == @row_at(at)
     add(row)
   }
 }
@@ -109,4 +112,98 @@ pub proof fn pitch_never_changes_length(recording: Recording, first: Pitch, seco
   claim if recording.audio_bytes(first) returns one {
     if recording.audio_bytes(second) returns other { one.size == other.size }
   }
+}
+
+// All that `write_jaw` writes, in one piece.
+pub fn Recording.jaw_bytes(self) -> List<u8> {
+  // The jaw file has a row for each tick, in order, and nothing else but its heading.
+  claim result == @lines(1 + @ticks)
+
+  var file = List<u8>()
+  spec var count = 0
+  @write_jaw(piece => {
+    invariant count >= 0 and file == @lines(count)
+
+    file.extend(piece)
+    spec count += 1
+  })
+
+  file
+}
+
+spec fn Recording.lines(self, count: Int) -> [u8] {
+  decreases count
+
+  if count <= 0 { return [] }
+  if count == 1 { return "ms,command,position,phrase,frame,sound\n".bytes }
+  @lines(count - 1) + @row_at(count - 2)
+}
+
+spec fn Recording.row_at(self, at: Int) -> [u8] {
+  opaque
+
+  tick = @start.tick_at(at) else return []
+  command = @command_at(at)
+  position = tick.beat.jaw.start * 1000 / @motor.travel
+  movement = "{5 * at},{command},{position},".bytes
+  note = tick.beat.note else return movement + ",,\n".bytes
+  movement + "{note.phrase + 1},{note.index + 1},{note.frame.sound.name}\n".bytes
+}
+
+// The number in a row's command column. Before the first row, the motor is at rest.
+spec fn Recording.command_at(self, at: Int) -> Int {
+  if at >= 0 and @start.tick_at(at) is some(tick) { tick.command * 1000 / @motor.travel } else { 0 }
+}
+
+// Where a motor is that has only the jaw file's rounded commands to go by. Wide open is 1000 times
+// its travel, so that it moves by a whole number, 1000, in a tick.
+spec fn Recording.motor_at(self, at: Int) -> Int {
+  decreases at
+
+  if at <= 0 { return 0 }
+  position = @motor_at(at - 1)
+  target = @command_at(at - 1 - @motor.lag) * @motor.travel
+  max(position - 1000, min(target, position + 1000))
+}
+
+// What a motor does when it's fed the jaw file.
+pub proof fn motor_obeys_the_file(recording: Recording, at: Int) {
+  require 0 <= at < recording.ticks
+
+  claim 0 <= recording.command_at(at) <= 1000
+
+  // It's within a thousandth of where the plan has it, so it opens as far as the plan does.
+  spec travel = recording.motor.travel
+  spec motor = recording.motor_at(at)
+  claim recording.start.tick_at(at) is some(tick)
+    and 0 <= 1000 * tick.beat.jaw.start - motor < travel
+
+  // It's fully shut from the start to the end of each row of a p, b or m, and when the file ends.
+  claim if recording.start.tick_at(at)?.beat.note?.frame.sound is some(:p | :b | :m) {
+    motor == 0 and recording.motor_at(at + 1) == 0
+  }
+
+  claim recording.motor_at(recording.ticks) == 0
+
+  motor_follows_servo(recording, at)
+  motor_follows_servo(recording, at + 1)
+  motor_follows_servo(recording, recording.ticks)
+}
+
+proof fn motor_follows_servo(recording: Recording, at: Int) {
+  require 0 <= at <= recording.ticks
+
+  decreases at
+
+  spec travel = recording.motor.travel
+  spec lag = recording.motor.lag
+  claim recording.motor_at(at) >= 0
+  claim recording.start.after(at) is some(show)
+    and show.toy.setup() == recording.start.toy.setup()
+    and 0 <= 1000 * show.toy.servo.position - recording.motor_at(at) < travel
+    and every ahead in 0..lag {
+      recording.command_at(at - lag + ahead) == show.toy.servo.unheeded[ahead] * 1000 / travel
+    }
+
+  if at > 0 { motor_follows_servo(recording, at - 1) }
 }

@@ -2,11 +2,7 @@ import codec
 import ./notation
 import ./samples { Sample }
 
-fn jaw_rows(recording: Recording) -> Text {
-  var bytes = List<u8>()
-  recording.write_jaw(piece => bytes.extend(piece))
-  bytes.utf8_lossy()
-}
+fn jaw_rows(recording: Recording) -> Text { recording.jaw_bytes().utf8_lossy() }
 
 const first_phrase = Script { playlist: [0], interruptions: [] }
 
