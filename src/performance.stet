@@ -143,7 +143,8 @@ pub spec fn Performance.lasts(self, ticks: Int) -> Bool {
   every at in 0..=ticks { @after(at) is some(show) and show.is_over() == (at == ticks) }
 }
 
-// Proofs can't call `tick` itself, since it edits the performance.
+// Proofs can't call `tick` itself, since it edits the performance. The result is optional so that a
+// proof can take a panic as none.
 fn ticked(before: Performance) -> (Performance, Tick)? {
   var show = copy before
   tick = show.tick()

@@ -3,6 +3,7 @@ import ./glide { Glider, Pitch }
 import ./jaw { Position, Travel }
 import ./performance { Performance, Script }
 import ./phrases { Phrase }
+import ./sequencer { Note }
 import ./sounds { tick_ms }
 import ./toy { Motor, Setup }
 import ./voice { Voice, sample_rate, tick_samples }
@@ -43,12 +44,19 @@ pub fn Recording.write_audio<E>(self, pitch: Pitch, add: fn([u8]) fails E) {
   add(wav_header(@ticks * tick_samples * sample_size))
   var show = copy @start, glider = Glider(@phrases), speaker = Voice()
   var bytes = [u8(0); tick_samples * sample_size]
-  for _ in 0..@ticks {
+  for at in 0..@ticks {
+    invariant show.is_at(@start, at)
+    invariant @voice_after(pitch, at) is some(now) and identical(now, (glider, speaker))
+
     tick = show.tick()
-    for at, sample in speaker.render(glider.controls(tick.beat.note, pitch)) {
-      bytes.store_le16(at * sample_size, u16.wrap(sample))
+    samples = speaker.render(glider.controls(tick.beat.note, pitch))
+    for index, sample in samples {
+      invariant every done in 0..index { bytes.load_le16(2 * done) == u16.wrap(samples[done]) }
+
+      bytes.store_le16(index * sample_size, u16.wrap(sample))
     }
 
+    prove @is_sound_of(pitch, at, bytes)
     add(bytes)
   }
 }
@@ -103,9 +111,59 @@ pub fn Recording.audio_bytes(self, pitch: Pitch) -> List<u8> {
   claim result.size == 44 + 100 * @ticks
   claim result.load_le32(4) == result.size - 8 and result.load_le32(40) == result.size - 44
 
+  // Each 5 ms of it is made from the note that the jaw file's row for that time names.
+  claim every at in 0..@ticks {
+    @is_sound_of(pitch, at, result[44 + 100 * at..144 + 100 * at])
+  }
+
   var file = List<u8>()
-  @write_audio(pitch, piece => file.extend(piece))
+  spec var count = 0
+  @write_audio(pitch, piece => {
+    invariant count >= 0 and file.size == if count == 0 { 0 } else { 44 + 100 * (count - 1) }
+    invariant every at in 0..count - 1 {
+      @is_sound_of(pitch, at, file[44 + 100 * at..144 + 100 * at])
+    }
+
+    file.extend(piece)
+    spec count += 1
+  })
+
   file
+}
+
+spec fn Recording.is_sound_of(self, pitch: Pitch, at: Int, bytes: [u8]) -> Bool {
+  opaque
+
+  (_, _, samples) = @sound_at(pitch, at) else return false
+  bytes.size == 100
+    and every index in 0..50 { bytes.load_le16(2 * index) == u16.wrap(samples[index]) }
+}
+
+spec fn Recording.sound_at(self, pitch: Pitch, at: Int) -> (Glider, Voice, [i16; tick_samples])? {
+  (glider, speaker) = try @voice_after(pitch, at)
+  sounded(glider, speaker, (try @start.tick_at(at)).beat.note, pitch)
+}
+
+spec fn Recording.voice_after(self, pitch: Pitch, ticks: Int) -> (Glider, Voice)? {
+  decreases ticks
+
+  if ticks <= 0 { return (Glider(@phrases), Voice()) }
+  (glider, speaker) = try @voice_after(pitch, ticks - 1)
+  next = try sounded(glider, speaker, (try @start.tick_at(ticks - 1)).beat.note, pitch)
+  (next.0, next.1)
+}
+
+// Proofs can't call `controls` and `render` themselves, since those edit their state. The result is
+// optional so that a proof can take a panic as none.
+fn sounded(
+  glider: Glider,
+  speaker: Voice,
+  note: Note?,
+  pitch: Pitch,
+) -> (Glider, Voice, [i16; tick_samples])? {
+  var next_glider = copy glider, next_speaker = speaker
+  samples = next_speaker.render(next_glider.controls(note, pitch))
+  (next_glider, next_speaker, samples)
 }
 
 pub proof fn pitch_never_changes_length(recording: Recording, first: Pitch, second: Pitch) {
