@@ -96,3 +96,9 @@ fn peak(phrase: Phrase, pitch: Pitch) -> Int {
 test "the voice stays clear of clipping" (sample: Sample, pitch: Pitch) {
   expect peak(sample.phrase(), pitch) < 30_000
 }
+
+// This is the loudest vowel, and its level depends on where the harmonics fall.
+test "an emphatic ae stays clear of clipping at every pitch" {
+  phrase = notation.parse_phrase("^ae ^ae!")
+  for pitch in 50..=400 { expect peak(phrase, pitch) < 30_000 }
+}

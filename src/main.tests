@@ -1,5 +1,8 @@
 // These tests run the real main on a simulated machine.
 import server/scenarios { CommandResult, check_all_or_nothing, read_file, run_command, write_file }
+import ./glide { Glider }
+import ./sequencer { Note }
+import ./voice { Voice }
 
 const robot: [u8] = embed "../examples/robot.txt"
 
@@ -97,6 +100,56 @@ test "the motor's options and an interruption change the timing" with scenarios 
     expect sounds_heard() == "m@0 aa@80 m@350 ax@430"
     expect run_say("1 --interrupt 2@50").exit_code == 0
     expect sounds_heard() == "m@20 aa@100 hh@280 ay@350"
+  })
+}
+
+// The note that each row of a jaw file names. The voice has no use for the jaw's part of a note.
+fn notes_in(jaw_file: Str, phrases: [Phrase]) -> List<Note?> {
+  rows = jaw_file.lines()[1..].map(row => row.split(',').list()[3..].join(","))
+  var notes = List<Note?>()
+  for run in rows.chunks_by(row => row[..]) {
+    if run[0] == ",," {
+      notes.grow_by(run.size, none)
+      continue
+    }
+
+    [phrase, index] = run[0].split(',').filter_map(cell => cell.to_int()).map(number => number - 1)
+      else panic("a row has two numbers")
+    frame = phrases[phrase].frames[index]
+    for elapsed in 0..run.size {
+      notes.push(Note {
+        phrase,
+        index,
+        frame,
+        elapsed,
+        length: run.size,
+        jaw_at_start: 0,
+        opening: 0,
+        gap: none,
+      })
+    }
+  }
+
+  notes
+}
+
+test "the audio is exactly what the jaw file's rows describe" with scenarios {
+  (travel, lag, pitch) = each((100, 20, 110), (5, 0, 50), (600, 500, 400))
+  with_tool(() => {
+    options = "--jaw-travel {travel} --jaw-lag {lag} --pitch {pitch}"
+    expect run_say("1 2 --interrupt 2@{lag + 100} --interrupt 1@{lag + 700} {options}").exit_code
+      == 0
+
+    phrases = notation.parse(read_file("toy.txt") else panic("it was packed"))
+    var glider = Glider(phrases), speaker = Voice(), samples = List<u8>()
+    for note in notes_in(read_file("out.csv") else panic("say wrote it"), phrases) {
+      for sample in speaker.render(glider.controls(note, pitch)) {
+        samples.put_le16(u16.wrap(sample))
+      }
+    }
+
+    audio = scenarios.read_file_bytes("out.wav") else panic("say wrote it")
+    expect audio[44..] == samples
   })
 }
 

@@ -1,6 +1,8 @@
 #!/usr/bin/env python3
 # Has the built program say the hundred example phrases while it's interrupted, and feeds the jaw
-# file's commands to a motor that's modeled here.
+# file's commands to a motor that's modeled here. It also listens to the audio, to check that each
+# row is heard at its own time.
+import array
 import csv
 import os
 import random
@@ -15,11 +17,41 @@ def run(*arguments):
     subprocess.run([os.environ["PROGRAM"], *map(str, arguments)], check=True, stdout=subprocess.DEVNULL)
 
 
+# The sharp edges in the audio have to fall on the right row, and not a row before or after.
+def check_audio(samples, rows):
+    peaks = [max(map(abs, samples[at : at + 50])) for at in range(0, len(samples), 50)]
+    assert max(peaks) < 30000
+
+    quiet_rows, onsets, bursts = 20, 0, 0
+    for at, row in enumerate(rows):
+        assert int(row["ms"]) == 5 * at
+        if row["sound"] in ("", "pause"):
+            # After 100 ms, the last sound has died away.
+            quiet_rows += 1
+            assert quiet_rows <= 20 or peaks[at] == 0, row
+            continue
+
+        # Only these sounds begin in silence.
+        if quiet_rows > 20 and row["sound"] not in ("p", "t", "k", "ch"):
+            assert peaks[at] > 0, row
+            onsets += 1
+        quiet_rows = 0
+
+        # A p is silent until the burst in its last 15 ms.
+        if row["sound"] == "p" and rows[at + 1]["sound"] != "p":
+            assert peaks[at - 3] < 20 and peaks[at - 2] > 200, (row, peaks[at - 3 : at])
+            bursts += 1
+
+    assert onsets > 50 and bursts > 10, (onsets, bursts)
+
+
 def say(options, pitch):
     run("say", "robot.rom", *range(1, 101), *options, "--pitch", pitch, "--audio", "a.wav", "--jaw", "a.csv")
     with wave.open("a.wav") as audio, open("a.csv") as jaw:
         assert os.path.getsize("a.wav") == 44 + 2 * audio.getnframes()
-        return audio.getnframes(), list(csv.DictReader(jaw))
+        rows = list(csv.DictReader(jaw))
+        check_audio(array.array("h", audio.readframes(audio.getnframes())), rows)
+        return audio.getnframes(), rows
 
 
 run("pack", EXAMPLES, "--out", "robot.rom")
