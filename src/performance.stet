@@ -51,10 +51,11 @@ pub fn Performance.new(phrases: [Phrase], motor: Motor, script: Script) -> Perfo
 
 pub fn Performance.is_over(self) -> Bool {
   // Nothing is cut off, and nothing in the script is left out.
-  claim if result { @toy.has_finished() and @played == @playlist.size }
-  claim if result {
-    every each in @interruptions { each.at_ms <= @now_ms - tick_ms }
-  }
+  claim result
+    == (@toy.has_finished()
+      and @rested >= rest_ticks
+      and @played == @playlist.size
+      and every each in @interruptions { each.at_ms <= @now_ms - tick_ms })
 
   @rested >= rest_ticks and @played == @playlist.size and @interrupted == @interruptions.size
 }

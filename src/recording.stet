@@ -26,6 +26,13 @@ pub type Recording { phrases: [Phrase], motor: Motor, start: Performance, pub re
 pub fn Recording.new(phrases: [Phrase], motor: Motor, script: Script) -> Recording {
   claim if succeeds { identical(result.start, Performance(phrases, motor, script)) }
 
+  // It's refused only if it really wouldn't fit.
+  claim if fails {
+    every at in 0..=max_ticks {
+      Performance(phrases, motor, script).after(at) is some(show) and not show.is_over()
+    }
+  }
+
   start = Performance(phrases, motor, script)
   var show = copy start, ticks = 0
   while not show.is_over() {

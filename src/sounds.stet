@@ -55,7 +55,14 @@ pub table Sound | manner: Manner | ticks: u8 | opening: Percent {
   jh            | :affricate     | 19        | 15  // judge
 }
 
-pub fn Sound.is_vowel(self) -> Bool { @manner == :vowel }
+pub fn Sound.is_vowel(self) -> Bool {
+  // The claims about slowing rely on this, so the vowels are listed again here.
+  claim result
+    == (self is :iy | :ih | :ey | :eh | :ae | :aa | :ao | :ow | :uh | :uw | :ah | :ax | :er | :ay
+      | :aw | :oy)
+
+  @manner == :vowel
+}
 
 pub fn Sound.closes_lips(self) -> Bool { self is :p | :b | :m }
 
