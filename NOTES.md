@@ -19,10 +19,12 @@ SPEC.md is a short brief. These are the readings that were chosen.
 2. The jaw opens for the vowel before such a sound, and the phrase is slowed no more than that takes.
 3. Changing the pitch never changes how many samples a phrase lasts.
 4. An interrupting phrase waits for the syllable that's being heard to finish, and for no later one.
+   It waits in silence for no longer than the motor's lag plus its travel.
 5. A hundred phrases fit in 4,096 bytes, and no ROM is ever larger.
 6. The toy says what was written: a ROM gives back the phrases that were packed, and a damaged one
    is refused.
 7. The voice never overflows or clips, whatever the sounds and the pitch.
+8. The audio and the jaw file have the same length, and each row names what's heard at its time.
 
 ## Other rules
 - An interrupted phrase isn't resumed. The playlist goes on with its next phrase afterward.

@@ -53,21 +53,51 @@ The audio is a 16-bit mono WAV file at 10 kHz. The jaw file has a row for every 
 The ROM's format is at the top of src/rom.stet.
 
 ## What's proved
-- The jaw is shut throughout every p, b and m, for any phrases, motor options and interruptions.
-  That takes the motor to move as its options say. Writing its commands to the file is only tested.
-- Only the last vowel before a p, b or m is ever slowed, and by exactly the time that the jaw lacks
-  to open and shut again. That the jaw does open that far is only tested.
-- An interruption keeps the rest of the syllable that's being heard, and drops all that follows it.
-  Turning `--interrupt` times into requests, and when the new phrase is heard, are only tested.
-- Phrases are refused for their size only if they need more than 4,096 bytes, no ROM is larger, and
-  unpacking gives back exactly the phrases that were packed. No bytes can crash the unpacker, and it
-  refuses any with a wrong checksum. Reading phrases from text is only tested.
+These hold for any phrases, playlist, interruptions, motor options and pitch.
+
+- **The jaw is shut in time.** A motor that's fed the jaw file's rounded commands is fully shut from
+  the start to the end of every row of a p, b or m, and when the file ends. That takes the motor to
+  move as its options say.
+- **The jaw opens.** From the start of every vowel it opens at full speed, until it's as wide as the
+  vowel asks or the vowel's usual length is over. The motor is within a thousandth of that plan.
+- **Slowing is exact.** Every sound has its usual length, except that the last vowel before a p, b or
+  m gets just the time that the jaw lacks to open that far and shut again. Working out a vowel's
+  usual length and opening from its stress is only tested.
+- **A phrase is heard whole,** with no tick skipped or repeated, unless it's interrupted. Even then,
+  the syllable that's being heard is finished, and no later one is begun.
+- **An interruption is heard as soon as it can be.** It's asked for at the first tick at or after its
+  time. Its phrase starts once the syllable is over, the motor's lag has passed, and the jaw can shut
+  for any p, b or m before its first vowel, unless a later request has replaced it. The silence that
+  it waits in is never longer than the lag plus the travel. Which of two interruptions wins when they
+  have the same millisecond is only tested.
+- **The files hold the whole performance.** They end when the playlist and the interruptions have all
+  had their turn, the last phrase has ended, and the jaw has shut and rested. A performance is
+  refused as too long only if it's still going at a WAV file's limit.
+- **The pitch never changes the number of samples.** The WAV file has 50 for each row of the jaw
+  file, and both sizes in its header say so.
+- **The audio and the jaw file are in step.** Each row says what's commanded, seen and heard in its
+  tick, and the 50 samples at that time are what the voice makes of that same tick's sound. That the
+  voice itself adds no delay is only tested.
+- **A ROM gives back exactly the phrases that were packed.** Phrases are refused for their size only
+  if they need more than 4,096 bytes, and no ROM is larger. No bytes can crash the unpacker, and it
+  refuses any with a wrong checksum.
 - Sequencing, gliding and rendering a tick don't allocate memory.
 
+The proofs about speaking start from a script and a motor that are already in memory, and stop at the
+bytes that are handed over to be saved. They cover the runs that finish, and don't rule out a panic.
+src/listener.stet and src/servo.stet say what's expected of the toy, and src/recording_claims.stet
+says what's in the files.
+
 ## What's only tested
-- The pitch never changes the number of samples. The code that sets the timing isn't given the
-  pitch, and each tick is an array of 50 samples. Tests compare whole files at different pitches.
-- The voice doesn't clip, on every pair of sounds at ten pitches and on generated phrases. Overflow
-  in the resonators is checked at run time.
+- Reading phrases from text, turning the command line into a script and a motor, saving the files,
+  and the format's fields in the WAV header.
+- The voice adds no delay: in the built program's audio, a sound after a silence and the burst of a p
+  each begin on their own row of the jaw file.
+- The voice doesn't clip, on every pair of sounds at ten pitches, on the loudest vowel at every pitch,
+  on interrupted phrases and on generated ones.
 - The resonators match a floating-point model, and the spectrum peaks where it should. The voice was
   tuned by spectrogram, and no listener has judged how easy it is to understand.
+
+## What's checked at run time
+Overflow in the resonators, and any index or range that the compiler couldn't prove safe, stop the
+program with a panic.
