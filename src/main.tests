@@ -183,3 +183,20 @@ test "the audio and the jaw can't share a file" with scenarios {
       == refusal("the same file is named twice")
   })
 }
+
+// The audio and the jaw file, as they are on the disk.
+fn outputs() -> (List<u8>?, Text?) { (scenarios.read_file_bytes("out.wav"), read_file("out.csv")) }
+
+fn set_free_bytes(size: Int) {
+  scenarios.main_host().edit_disk(disk => { disk.free_bytes = size })
+}
+
+test "a disk with room for only the jaw file keeps the old pair" with scenarios {
+  with_tool(() => {
+    expect run_say("2").exit_code == 0
+    before = outputs()
+    set_free_bytes(5000)
+    expect run_say("1").exit_code == 2
+    expect outputs() == before
+  })
+}
