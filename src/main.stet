@@ -1,5 +1,6 @@
 // The voicebox command. Only this module touches files.
 import cli
+import file_changes
 import io
 import system
 import ./glide { Pitch }
@@ -107,15 +108,31 @@ fn say(rom_file: Path, playlist: [Int], options: SayOptions) {
     fail Refused { message: "that would be too long for a WAV file" }
   }
 
-  // One save is inside the other, so that if either file can't be made, neither is replaced.
-  io.save_with(audio_file, add_audio => {
-    session.write_audio(options.pitch, add_audio)
-    io.save_with(jaw_file, add_row => session.write_jaw(add_row))
-  })
+  save_recording(session, options.pitch, audio_file, jaw_file)
 
   // Two names for a new file only turn out to be the same once it exists.
   refuse_overwrite(audio_file, jaw_file)
   Console.print("{session.ticks * tick_samples} samples, {session.ticks * tick_ms} ms")
+}
+
+// Both files are on the disk in full before either takes its name, so if either can't be written,
+// neither is replaced.
+fn save_recording(session: Recording, pitch: Pitch, audio_file: Path, jaw_file: Path) {
+  // `save_with` drops what's sent to /dev/null, and refuses any other device.
+  if io.stat(audio_file)?.kind == :char_device {
+    io.save_with(audio_file, _ => save_jaw(session, jaw_file))
+    return
+  }
+
+  file_changes.save_by_writer(audio_file, audio => {
+    session.write_audio(pitch, bytes => audio.add(bytes))
+    audio.sync()
+    save_jaw(session, jaw_file)
+  })
+}
+
+fn save_jaw(session: Recording, jaw_file: Path) {
+  io.save_with(jaw_file, add => session.write_jaw(add))
 }
 
 // People number phrases from 1.

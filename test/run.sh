@@ -12,6 +12,13 @@ test "$("$PROGRAM" pack long.txt --out long.rom)" = "1 phrase in 4096 of 4096 by
 "$PROGRAM" say long.rom 1 --jaw-travel 2000 --jaw-lag 500 --audio long.wav --jaw long.csv
 test "$(wc -c < long.wav)" -eq $((44 + 100 * ($(wc -l < long.csv) - 1)))
 
+# Either output can be thrown away, and the other is the same.
+"$PROGRAM" say robot.rom 1 --audio both.wav --jaw both.csv
+"$PROGRAM" say robot.rom 1 --audio /dev/null --jaw only.csv
+"$PROGRAM" say robot.rom 1 --audio only.wav --jaw /dev/null
+cmp both.csv only.csv
+cmp both.wav only.wav
+
 # A WAV file can't last a year.
 code=0
 "$PROGRAM" say robot.rom --interrupt 1@31536000000 --audio a.wav --jaw a.csv 2> error || code=$?
