@@ -19,6 +19,12 @@ test "$(wc -c < long.wav)" -eq $((44 + 100 * ($(wc -l < long.csv) - 1)))
 cmp both.csv only.csv
 cmp both.wav only.wav
 
+# Standard output is for the summary, so no output can go there.
+code=0
+"$PROGRAM" pack long.txt --out /dev/stdout > printed 2> error || code=$?
+test "$code" -eq 2
+test ! -s printed
+
 # A WAV file can't last a year.
 code=0
 "$PROGRAM" say robot.rom --interrupt 1@31536000000 --audio a.wav --jaw a.csv 2> error || code=$?
