@@ -85,7 +85,8 @@ fn pack(source: Path, out: Path) {
     }
   }
 
-  io.save(out, image)
+  // Unlike `save`, this refuses a device such as /dev/stdout, where the summary would join the ROM.
+  io.save_with(out, add => add(image))
   Console.print(
     "{written.size.with_noun("phrase", "phrases")} in {image.size} of {rom.capacity} bytes"
   )
