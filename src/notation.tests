@@ -23,6 +23,10 @@ test "blank lines, comments and a byte-order mark are skipped" {
   expect parsed.map(write) == ["'hh-ay!", "'b-ay."]
 }
 
+test "a carriage return alone ends a line" {
+  expect parse("'hh-ay!  # Hi.\r'b-ay\r'n-ow\r").map(write) == ["'hh-ay!", "'b-ay.", "'n-ow."]
+}
+
 test "a mistake is reported with its line" {
   expect parse("ay\n\nq-ay") fails BadLine { number: 3, problem: :unknown_sound("q") }
   expect parse_phrase("pause") fails :unknown_sound("pause")
