@@ -53,3 +53,26 @@ test "what's written reads back the same" (first: Syllable, rest: List<Syllable>
   phrase = Phrase { frames, ending }
   expect parse_phrase(write(phrase)) == phrase
 }
+
+table LineEnd | text: Str {
+  unix        | "\n"
+  windows     | "\r\n"
+  old_mac     | "\r"
+}
+
+data Line { has_phrase: Bool, has_comment: Bool, end: LineEnd }
+
+test "each line is read by itself, however it ends" (lines: List<Line>) {
+  var text = "", expected = List<Text>()
+  for index, line in lines {
+    // A blank line has a space, so that a CR before it and an LF after it stay two endings.
+    phrase = "m ".repeat(index) + "aa"
+    text.add(if line.has_phrase { phrase } else { " " })
+    if line.has_comment { text.add("# iy") }
+    text.add(line.end.text)
+    if line.has_phrase { expected.push("{phrase}.") }
+  }
+
+  expect parse(text).map(write) == expected
+  expect parse("{text}q") fails BadLine { number: lines.size + 1, problem: :unknown_sound("q") }
+}
