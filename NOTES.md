@@ -34,6 +34,7 @@ SPEC.md is a short brief. These are the readings that were chosen.
 - An interrupting phrase waits in silence if the jaw is too far open for a p, b or m at its start.
 - Once a phrase has ended and the jaw has shut, 250 ms of silence follow, unless it's interrupted.
 - A syllable may have no vowel, as in `hh-m-m`. The names of sounds can be in either case.
+- A line of phrases ends with LF, CR LF or CR.
 - A file with no phrases is refused, and so is audio past a WAV file's limit of about 59 hours.
 - No command overwrites its own input. Outputs have to be files or /dev/null, and can't be pipes.
 - If either the audio or the jaw file can't be written, as on a full disk, neither is replaced. They

@@ -24,10 +24,11 @@ BadLine is Shown {
   }
 }
 
-// Skips blank lines and comments.
+// Skips blank lines and comments. A line ends with LF, CR LF or CR.
 pub fn parse(text: Str) -> List<Phrase> {
   var parsed = List<Phrase>()
-  for index, line in text.trim_prefix("\u{feff}").lines() {
+  with_line_feeds = text.trim_prefix("\u{feff}").replace("\r\n", "\n").replace("\r", "\n")
+  for index, line in with_line_feeds.lines() {
     (written, _) = line.cut('#')
     if written.is_blank() { continue }
     parsed.push(parse_phrase(written) catch problem { fail BadLine { number: index + 1, problem } })
