@@ -181,6 +181,7 @@ test "the audio and the jaw can't share a file" with scenarios {
   with_tool(() => {
     expect run_command("say toy.rom 1 --audio x --jaw ./x")
       == refusal("the same file is named twice")
+    expect scenarios.read_file_bytes("x") is none
   })
 }
 
