@@ -1,4 +1,5 @@
 // These tests run the real main on a simulated machine.
+import file_details
 import server/scenarios { CommandResult, check_all_or_nothing, read_file, run_command, write_file }
 import ./glide { Glider }
 import ./sequencer { Note }
@@ -182,6 +183,30 @@ test "the audio and the jaw can't share a file" with scenarios {
     expect run_command("say toy.rom 1 --audio x --jaw ./x")
       == refusal("the same file is named twice")
     expect scenarios.read_file_bytes("x") is none
+  })
+}
+
+test "a file that's named twice is left as it was, however it's spelled" with scenarios {
+  alias = each("x", "./x", "folder/../x", "link", "folder/up/x")
+  (arguments, contents) = each(
+    ("say toy.rom 1 --audio x --jaw {alias}", none),
+    ("say toy.rom 1 --audio {alias} --jaw x", none),
+    ("say toy.rom 1 --audio x --jaw {alias}", some("old")),
+    ("say x 1 --audio {alias} --jaw out.csv", some("old")),
+    ("say x 1 --audio out.wav --jaw {alias}", some("old")),
+    ("pack x -o {alias}", some("'aa")),
+  )
+
+  with_tool(() => {
+    scenarios.main_host().run_function(() => {
+      io.make_folders("folder")
+      file_details.make_symlink("x", "link")
+      file_details.make_symlink("..", "folder/up")
+    })
+
+    if contents is some(text) { write_file("x", text) }
+    expect run_command(arguments) == refusal("the same file is named twice")
+    expect scenarios.read_file_bytes("x")?.utf8_lossy() == contents
   })
 }
 
