@@ -1,6 +1,7 @@
 // The voicebox command. Only this module touches files.
 import cli
 import file_changes
+import file_details
 import io
 import system
 import ./glide { Pitch }
@@ -72,6 +73,8 @@ PackOptions is cli.Cli { out as "-o --out ROM" }
 // The input can be read, but not used.
 data Refused { message: Text }
 
+const named_twice = "the same file is named twice"
+
 fn pack(source: Path, out: Path) {
   refuse_overwrite(source, out)
   written = notation.parse(io.read_text(source)) catch notation.BadLine(bad) {
@@ -111,8 +114,13 @@ fn say(rom_file: Path, playlist: [Int], options: SayOptions) {
 
   save_recording(session, options.pitch, audio_file, jaw_file)
 
-  // Two names for a new file only turn out to be the same once it exists.
-  refuse_overwrite(audio_file, jaw_file)
+  // Two names for a new file only turn out to be the same once it exists. An old file was refused
+  // above, so this one was made just now.
+  if io.is_same_file(audio_file, jaw_file) {
+    io.remove(file_details.resolve_link(audio_file))
+    fail Refused { message: named_twice }
+  }
+
   Console.print("{session.ticks * tick_samples} samples, {session.ticks * tick_ms} ms")
 }
 
@@ -161,7 +169,7 @@ fn load(rom_file: Path) -> List<Phrase> {
 }
 
 fn refuse_overwrite(kept: Path, out: Path) {
-  if io.is_same_file(kept, out) { fail Refused { message: "the same file is named twice" } }
+  if io.is_same_file(kept, out) { fail Refused { message: named_twice } }
 }
 
 fn run(command: Command) {

@@ -1,5 +1,4 @@
 // These tests run the real main on a simulated machine.
-import file_details
 import server/scenarios { CommandResult, check_all_or_nothing, read_file, run_command, write_file }
 import ./glide { Glider }
 import ./sequencer { Note }
@@ -187,7 +186,7 @@ test "the audio and the jaw can't share a file" with scenarios {
 }
 
 test "a file that's named twice is left as it was, however it's spelled" with scenarios {
-  alias = each("x", "./x", "folder/../x", "link", "folder/up/x")
+  alias = each("x", "X", "./x", "folder/../x", "link", "folder/up/x")
   (arguments, contents) = each(
     ("say toy.rom 1 --audio x --jaw {alias}", none),
     ("say toy.rom 1 --audio {alias} --jaw x", none),
@@ -198,6 +197,7 @@ test "a file that's named twice is left as it was, however it's spelled" with sc
   )
 
   with_tool(() => {
+    scenarios.main_host().edit_disk(disk => { disk.ignores_case = true })
     scenarios.main_host().run_function(() => {
       io.make_folders("folder")
       file_details.make_symlink("x", "link")
@@ -207,6 +207,7 @@ test "a file that's named twice is left as it was, however it's spelled" with sc
     if contents is some(text) { write_file("x", text) }
     expect run_command(arguments) == refusal("the same file is named twice")
     expect scenarios.read_file_bytes("x")?.utf8_lossy() == contents
+    expect scenarios.main_host().run_function(() => file_details.link_target("link")) == "x".bytes
   })
 }
 
