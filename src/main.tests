@@ -60,6 +60,18 @@ test "the wrong file is refused" with scenarios {
   })
 }
 
+test "a long text isn't a ROM, and a ROM isn't text" with scenarios {
+  (arguments, message) = each(
+    ("list robot.txt", "can't use the ROM: it isn't a voice box ROM"),
+    ("pack toy.rom -o out.rom", "the phrases aren't UTF-8 text"),
+  )
+
+  with_tool(() => {
+    write_file("robot.txt", robot)
+    expect run_command(arguments) == refusal(message)
+  })
+}
+
 test "whatever fails, a ROM is the old one or the new one" with scenarios {
   with_tool(() => {
     write_file("new.txt", "'b-ay")
