@@ -77,9 +77,8 @@ const named_twice = "the same file is named twice"
 
 fn pack(source: Path, out: Path) {
   refuse_overwrite(source, out)
-  written = notation.parse(io.read_text(source)) catch notation.BadLine(bad) {
-    fail Refused { message: "{bad}" }
-  }
+  text = io.read(source).into_text() else fail Refused { message: "the phrases aren't UTF-8 text" }
+  written = notation.parse(text) catch notation.BadLine(bad) { fail Refused { message: "{bad}" } }
 
   if written.is_empty() { fail Refused { message: "there are no phrases to pack" } }
   image = rom.pack(written) catch too_large {
@@ -162,10 +161,15 @@ fn script_for(playlist: [Int], cues: [Cue], phrase_count: Size) -> Script {
 }
 
 fn load(rom_file: Path) -> List<Phrase> {
-  image = io.read(rom_file, max_bytes: rom.capacity)
-  rom.unpack(image) catch damage {
-    fail Refused { message: "can't use the ROM: {damage.message}" }
+  image = io.read(rom_file, max_bytes: rom.capacity) catch io.Error { reason: :too_large, .. } {
+    fail unusable(:not_a_rom)
   }
+
+  rom.unpack(image) catch damage { fail unusable(damage) }
+}
+
+fn unusable(damage: rom.Damaged) -> Refused {
+  Refused { message: "can't use the ROM: {damage.message}" }
 }
 
 fn refuse_overwrite(kept: Path, out: Path) {
