@@ -110,6 +110,11 @@ pub fn Performance.tick(edit self) -> Tick {
 }
 
 fn Performance.is_playlists_turn(self) -> Bool {
+  // The playlist never cuts a phrase short, and it goes on as soon as the toy has rested for 250
+  // ms.
+  claim if result { @toy.has_finished() }
+  claim result == (@rested * tick_ms >= 250 and @played < @playlist.size)
+
   @rested >= rest_ticks and @played < @playlist.size
 }
 
