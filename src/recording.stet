@@ -28,9 +28,10 @@ pub type Recording { phrases: [Phrase], motor: Motor, start: Performance, pub re
 pub fn Recording.new(phrases: [Phrase], motor: Motor, script: Script) -> Recording {
   claim if succeeds { identical(result.start, Performance(phrases, motor, script)) }
 
-  // It's refused only if it really wouldn't fit.
+  // It's refused only if it really wouldn't fit. A WAV file's 32-bit size counts 36 bytes of
+  // header, and 100 for each tick.
   claim if fails {
-    every at in 0..=max_ticks {
+    every at in 0..=(0xffff_ffff - 36) / 100 {
       Performance(phrases, motor, script).after(at) is some(show) and not show.is_over()
     }
   }
