@@ -7,6 +7,14 @@ SPEC.md is a short brief. These are the readings that were chosen.
   has to open as far as the last vowel before a lip-closing sound asks, and only then may it shut.
   That vowel is held longer if there isn't time for both. A motor that's too slow to open that far
   in the vowel's usual length opens as far as it can in that time, as it does for any other vowel.
+  That begins at a travel of 150 ms. At 400 ms, the jaw opens 18% for `m-ah m-ah`, and not 48%.
+  The alternative is to hold the vowel until the jaw has opened fully.
+- **Should an interruption drop a phrase that hasn't begun?** It does. One that comes in the motor's
+  lag before a playlist's phrase sounds takes that phrase's place, so `say ROM 1 --interrupt 2@0`
+  never says phrase 1. The alternative is to say the phrase afterward.
+- **Should a vowel be slowed for a p, b or m that an interruption cancels?** It is, since the phrase
+  is kept as planned to the end of the syllable. With a travel of 400 ms, interrupting the start of
+  `'aa m-ax` waits for a vowel of 340 ms, and not 170. The alternative is to plan it again.
 - **What is the motor?** A position servo that moves at a steady speed, and obeys each command after
   a fixed lag. Both are options.
 - **What if two phrases wait for the same syllable to finish?** The later one is spoken, and the
@@ -28,7 +36,7 @@ SPEC.md is a short brief. These are the readings that were chosen.
 
 ## Other rules
 - An interrupted phrase isn't resumed. The playlist goes on with its next phrase afterward.
-- An interruption doesn't wait for a pause, and it replaces a phrase that hasn't been heard yet.
+- An interruption doesn't wait for a pause.
 - A request is noticed at the next 5 ms tick. No phrase is heard until the motor's lag after its
   request, so the audio begins with that much silence.
 - An interrupting phrase waits in silence if the jaw is too far open for a p, b or m at its start.

@@ -64,7 +64,9 @@ These hold for any phrases, playlist, interruptions, motor options and pitch.
   m gets just the time that the jaw lacks to open that far and shut again. Working out a vowel's
   usual length and opening from its stress is only tested.
 - **A phrase is heard whole,** with no tick skipped or repeated, unless it's interrupted. Even then,
-  the syllable that's being heard is finished, and no later one is begun.
+  the syllable that's being heard is finished, and no later one is begun. A phrase that's
+  interrupted before its first sound isn't heard at all. The playlist's phrases never interrupt: each
+  waits until the toy has finished and rested for 250 ms.
 - **An interruption is heard as soon as it can be.** It's asked for at the first tick at or after its
   time. Its phrase starts once the syllable is over, the motor's lag has passed, and the jaw can shut
   for any p, b or m before its first vowel, unless a later request has replaced it. The silence that
@@ -91,6 +93,7 @@ says what's in the files.
 ## What's only tested
 - Reading phrases from text, turning the command line into a script and a motor, saving the files,
   and the format's fields in the WAV header.
+- If the disk fills up, `say` leaves both of its old files as they were.
 - The voice adds no delay: in the built program's audio, a sound after a silence and the burst of a p
   each begin on their own row of the jaw file.
 - The voice doesn't clip, on every pair of sounds at ten pitches, on the loudest vowel at every pitch,
