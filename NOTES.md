@@ -1,26 +1,9 @@
 # Notes
 
 ## Open questions
-SPEC.md is a short brief. These are the readings that were chosen.
-
-- **When is slowing necessary?** A jaw that never opened would always be shut in time. So the jaw
-  has to open as far as the last vowel before a lip-closing sound asks, and only then may it shut.
-  That vowel is held longer if there isn't time for both. A motor that's too slow to open that far
-  in the vowel's usual length opens as far as it can in that time, as it does for any other vowel.
-  That begins at a travel of 150 ms. At 400 ms, the jaw opens 18% for `m-ah m-ah`, and not 48%.
-  The alternative is to hold the vowel until the jaw has opened fully.
-- **Should an interruption drop a phrase that hasn't begun?** It does. One that comes in the motor's
-  lag before a playlist's phrase sounds takes that phrase's place, so `say ROM 1 --interrupt 2@0`
-  never says phrase 1. The alternative is to say the phrase afterward.
-- **Should a vowel be slowed for a p, b or m that an interruption cancels?** It is, since the phrase
-  is kept as planned to the end of the syllable. With a travel of 400 ms, interrupting the start of
-  `'aa m-ax` waits for a vowel of 340 ms, and not 170. The alternative is to plan it again.
-- **What is the motor?** A position servo that moves at a steady speed, and obeys each command after
-  a fixed lag. Both are options.
-- **What if two phrases wait for the same syllable to finish?** The later one is spoken, and the
-  earlier one is dropped, as when a child presses two buttons.
-- **What counts toward the four kilobytes?** The whole ROM of phrases, with its header and checksum,
-  but not the firmware's fixed tables of sounds.
+- **Should `n=` refuse a number word that has a blank?** It doesn't. `n=` stands for its words, so a
+  blank in the phrase named `hundred` needs a part to fill it, as any other does. What fills it is
+  then heard in the middle of the number. The alternative is to refuse such a word.
 
 ## Rules that must always hold
 1. The jaw is shut from the start to the end of every p, b and m, even around an interruption.
@@ -29,12 +12,30 @@ SPEC.md is a short brief. These are the readings that were chosen.
 4. An interrupting phrase waits for the syllable that's being heard to finish, and for no later one.
    It waits in silence for no longer than the motor's lag plus its travel.
 5. A hundred phrases fit in 4,096 bytes, and no ROM is ever larger.
-6. The toy says what was written: a ROM gives back the phrases that were packed, and a damaged one
-   is refused.
+6. The toy says what was written: a ROM gives back the phrases that were packed, with their names
+   and blanks, and a damaged one is refused.
 7. The voice never overflows or clips, whatever the sounds and the pitch.
 8. The audio and the jaw file have the same length, and each row names what's heard at its time.
+9. A sentence has exactly the audio and jaw movements of the same sounds written on one line, with
+   any motor, pitch and interruptions. So the jaw is shut for every p, b and m across a join too.
+10. A number is always spoken as that number, or refused.
+11. A file with no names or blanks packs to the same bytes as it always has, and old ROMs play as
+    they always have.
 
 ## Other rules
+- The motor is a position servo that moves at a steady speed, and obeys each command after a fixed
+  lag.
+- The jaw opens as far as the last vowel before a p, b or m asks, and only then may it shut. That
+  vowel is held longer if there isn't time for both. A motor that's too slow to open that far in the
+  vowel's usual length opens as far as it can in that time, as it does for any other vowel. That
+  begins at a travel of 150 ms. At 400 ms, the jaw opens 18% for `m-ah m-ah`, and not 48%.
+- A vowel stays slowed for a p, b or m that an interruption cancels. With a travel of 400 ms,
+  interrupting the start of `'aa m-ax` waits for a vowel of 340 ms, and not 170.
+- An interruption in the motor's lag before a playlist's phrase sounds takes that phrase's place, so
+  `say ROM 1 --interrupt 2@0` never says phrase 1.
+- If two phrases wait for the same syllable to finish, the later is spoken and the earlier dropped.
+- The four kilobytes count the whole ROM, with its header and checksum, but not the firmware's fixed
+  tables of sounds.
 - An interrupted phrase isn't resumed. The playlist goes on with its next phrase afterward.
 - An interruption doesn't wait for a pause.
 - A request is noticed at the next 5 ms tick. No phrase is heard until the motor's lag after its
@@ -42,6 +43,11 @@ SPEC.md is a short brief. These are the readings that were chosen.
 - An interrupting phrase waits in silence if the jaw is too far open for a p, b or m at its start.
 - Once a phrase has ended and the jaw has shut, 250 ms of silence follow, unless it's interrupted.
 - A syllable may have no vowel, as in `hh-m-m`. The names of sounds can be in either case.
+- A phrase's name may have spaces before it, and needs none after its colon. It's in lower case only.
+- A ROM that has a bad or repeated name, or a blank in the middle of a syllable, counts as damaged.
+- A phrase's number and an `n=` may have leading zeros, so `n=007` is `seven`. Any run of digits is a
+  phrase's number, so one that's too large exits with 1. A piece that couldn't be a name exits with 2.
+- Every sentence is checked before anything is said or printed, even one that would never be heard.
 - A line of phrases ends with LF, CR LF or CR.
 - A file with no phrases is refused, and so is audio past a WAV file's limit of about 59 hours.
 - No command overwrites its own input. Outputs have to be files or /dev/null, and can't be pipes.
