@@ -1,6 +1,5 @@
-import ./notation
 import ./performance { Performance, Script }
-import ./samples { Sample }
+import ./samples { Sample, phrase_in }
 import ./toy { Motor }
 import ./voice { Voice }
 
@@ -21,7 +20,7 @@ fn controls_of(phrase: Phrase, pitch: Pitch = 100) -> List<(Sound, Controls)> {
 
 fn audio_of(text: Str, pitch: Pitch, only: Sound) -> List<i16> {
   var speaker = Voice(), samples = List<i16>()
-  for (sound, controls) in controls_of(notation.parse_phrase(text), pitch) {
+  for (sound, controls) in controls_of(phrase_in(text), pitch) {
     rendered = speaker.render(controls)
     if sound == only { samples.extend(rendered) }
   }
@@ -34,11 +33,11 @@ fn rms(samples: [i16]) -> Int {
 }
 
 fn during(text: Str, only: Sound) -> List<Controls> {
-  controls_of(notation.parse_phrase(text)).filter(each => each.0 == only).map(each => each.1)
+  controls_of(phrase_in(text)).filter(each => each.0 == only).map(each => each.1)
 }
 
 test "the mouth glides from one vowel's shape to the next" {
-  seconds = controls_of(notation.parse_phrase("'iy 'aa")).map(each => each.1.resonances[1].center)
+  seconds = controls_of(phrase_in("'iy 'aa")).map(each => each.1.resonances[1].center)
   expect seconds.first() == 2200 and seconds.last() == 1150
   expect seconds[25] == (2200 + 1150) / 2
   for at in 1..seconds.size { expect 0 <= seconds[at - 1] - seconds[at] <= 120 }
@@ -99,6 +98,6 @@ test "the voice stays clear of clipping" (sample: Sample, pitch: Pitch) {
 
 // This is the loudest vowel, and its level depends on where the harmonics fall.
 test "an emphatic ae stays clear of clipping at every pitch" {
-  phrase = notation.parse_phrase("^ae ^ae!")
+  phrase = phrase_in("^ae ^ae!")
   for pitch in 50..=400 { expect peak(phrase, pitch) < 30_000 }
 }

@@ -4,11 +4,11 @@ import file_changes
 import file_details
 import io
 import system
+import ./entries { Entry }
 import ./glide { Pitch }
 import ./jaw
 import ./notation
 import ./performance { Interruption, Script }
-import ./phrases { Phrase }
 import ./recording { Recording }
 import ./rom
 import ./sounds { tick_ms }
@@ -95,7 +95,7 @@ fn pack(source: Path, out: Path) {
 }
 
 fn list(rom_file: Path) {
-  for index, phrase in load(rom_file) { Console.print("{notation.write(phrase)}  # {index + 1}") }
+  for index, entry in load(rom_file) { Console.print("{notation.write(entry)}  # {index + 1}") }
 }
 
 fn say(rom_file: Path, playlist: [Int], options: SayOptions) {
@@ -104,7 +104,7 @@ fn say(rom_file: Path, playlist: [Int], options: SayOptions) {
   refuse_overwrite(rom_file, jaw_file)
   refuse_overwrite(audio_file, jaw_file)
 
-  loaded = load(rom_file)
+  loaded = load(rom_file).map(entry => entry.phrase())
   script = script_for(playlist, options.interrupt, loaded.size)
   motor = Motor { travel: options.jaw_travel / tick_ms, lag: options.jaw_lag / tick_ms }
   session = Recording(loaded, motor, script) catch _ {
@@ -160,7 +160,7 @@ fn script_for(playlist: [Int], cues: [Cue], phrase_count: Size) -> Script {
   }
 }
 
-fn load(rom_file: Path) -> List<Phrase> {
+fn load(rom_file: Path) -> List<Entry> {
   image = io.read(rom_file, max_bytes: rom.capacity) catch io.Error { reason: :too_large, .. } {
     fail unusable(:not_a_rom)
   }

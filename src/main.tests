@@ -1,8 +1,10 @@
 // These tests run the real main on a simulated machine.
 import server/scenarios { CommandResult, check_all_or_nothing, read_file, run_command, write_file }
 import ./glide { Glider }
+import ./samples { phrases_in }
 import ./sequencer { Note }
 import ./voice { Voice }
+import ./phrases { Phrase }
 
 const robot: [u8] = embed "../examples/robot.txt"
 
@@ -39,6 +41,11 @@ test "a hundred real phrases fit, and their listing packs to the same ROM" with 
 test "phrases that can't be packed leave the old ROM alone" with scenarios {
   (text, message) = each(
     ("ay\nh-ay", `line 2: there's no sound called "h"`),
+    ("yes: 'y-eh-s\nno: 'n-ow\nyes: 'y-ae\n", `line 3: an earlier phrase is already called "yes"`),
+    (
+      "Yes: 'y-eh-s",
+      `line 1: "Yes" isn't a name, which is a letter and up to 15 of a-z, 0-9 and _`,
+    ),
     ("# Nothing yet.", "there are no phrases to pack"),
     ("m-ay\n".repeat(1400), "only the first 1362 of 1400 phrases fit in 4096 bytes"),
   )
@@ -164,7 +171,7 @@ test "the audio is exactly what the jaw file's rows describe" with scenarios {
     expect run_say("1 2 --interrupt 2@{lag + 100} --interrupt 1@{lag + 700} {options}").exit_code
       == 0
 
-    phrases = notation.parse(read_file("toy.txt") else panic("it was packed"))
+    phrases = phrases_in(read_file("toy.txt") else panic("it was packed"))
     var glider = Glider(phrases), speaker = Voice(), samples = List<u8>()
     for note in notes_in(read_file("out.csv") else panic("say wrote it"), phrases) {
       for sample in speaker.render(glider.controls(note, pitch)) {

@@ -1,13 +1,20 @@
 // Reads and writes phrases as text, one to a line:
 //
-//   hh-ax 'l-ow, ^w-er-l-d!  # Hello, world!
+//   hello: hh-ax 'l-ow, ^w-er-l-d!  # Hello, world!
 //
-// Spaces separate syllables, and hyphens separate the sounds of a syllable. A stress mark goes
-// before its syllable, and a comma after one is a pause.
-import ./phrases { Ending, Frame, Phrase, Stress }
+// The name is optional. Spaces separate syllables, and hyphens separate the sounds of a syllable. A
+// stress mark goes before its syllable, and a comma after one is a pause.
+import ./entries { Entry, Name }
+import ./phrases { Ending, Frame, Stress }
 import ./sounds { Sound }
 
-pub type Problem = unknown_sound(Text) | missing_sound(Text) | two_vowels(Text) | no_sounds
+pub type Problem =
+  | unknown_sound(Text)
+  | missing_sound(Text)
+  | two_vowels(Text)
+  | no_sounds
+  | bad_name(Text)
+  | repeated_name(Text)
 
 pub data BadLine { number: Int, problem: Problem }
 
@@ -18,6 +25,8 @@ BadLine is Shown {
       :missing_sound(syllable) => "a sound is missing from \"{syllable}\""
       :two_vowels(syllable) => "\"{syllable}\" has more than one vowel, so split it with a space"
       :no_sounds => "the phrase has no sounds"
+      :bad_name(name) => "\"{name}\" isn't a name, which is a letter and up to 15 of a-z, 0-9 and _"
+      :repeated_name(name) => "an earlier phrase is already called \"{name}\""
     }
 
     "line {@number}: {reason}"
@@ -25,20 +34,26 @@ BadLine is Shown {
 }
 
 // Skips blank lines and comments. A line ends with LF, CR LF or CR.
-pub fn parse(text: Str) -> List<Phrase> {
-  var parsed = List<Phrase>()
+pub fn parse(text: Str) -> List<Entry> {
+  var parsed = List<Entry>()
   with_line_feeds = text.trim_prefix("\u{feff}").replace("\r\n", "\n").replace("\r", "\n")
   for index, line in with_line_feeds.lines() {
     (written, _) = line.cut('#')
     if written.is_blank() { continue }
-    parsed.push(parse_phrase(written) catch problem { fail BadLine { number: index + 1, problem } })
+    entry = parse_entry(written) catch problem { fail BadLine { number: index + 1, problem } }
+    if entry.name is some(name) and entries.find_named(parsed, name) is not none {
+      fail BadLine { number: index + 1, problem: :repeated_name(name) }
+    }
+
+    parsed.push(entry)
   }
 
   parsed
 }
 
-pub fn parse_phrase(line: Str) -> Phrase {
-  (body, ending) = split_ending(line.trim())
+pub fn parse_entry(line: Str) -> Entry {
+  (name, rest) = split_name(line.trim())
+  (body, ending) = split_ending(rest)
   var frames = List<Frame>()
   for index, clause in body.split(',').list() {
     if index > 0 { frames.push(phrases.pause) }
@@ -46,7 +61,13 @@ pub fn parse_phrase(line: Str) -> Phrase {
   }
 
   if frames.all(frame => frame.sound == :pause) { fail Problem.no_sounds }
-  Phrase { frames, ending }
+  Entry { name, frames, ending }
+}
+
+fn split_name(line: Str) -> (Name?, Str) {
+  (written, some(rest)) = line.cut(':') else return (none, line)
+  name = Name.of(written) else fail Problem.bad_name(written)
+  (name, rest)
 }
 
 fn split_ending(line: Str) -> (Str, Ending) {
@@ -76,9 +97,9 @@ fn sound_named(name: Str) -> Sound? {
   if sound == :pause { none } else { sound }
 }
 
-pub fn write(phrase: Phrase) -> Text {
+pub fn write(entry: Entry) -> Text {
   var text = ""
-  for frame in phrase.frames {
+  for frame in entry.frames {
     if frame.sound == :pause {
       text.add(",")
     } else if frame.start is some(stress) {
@@ -89,5 +110,6 @@ pub fn write(phrase: Phrase) -> Text {
     }
   }
 
-  "{text}{phrase.ending.mark}"
+  label = if entry.name is some(name) { "{name}: " } else { "" }
+  "{label}{text}{entry.ending.mark}"
 }

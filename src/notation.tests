@@ -1,5 +1,8 @@
+import ./samples { Spelling }
+
 test "a phrase becomes one frame for each sound" {
-  expect parse_phrase("hh-ax 'l-ow, ^m-iy?") == Phrase {
+  expect parse_entry("hh-ax 'l-ow, ^m-iy?") == Entry {
+    name: none,
     frames: [
       Frame { sound: :hh, start: :weak },
       Frame { sound: :ax },
@@ -14,8 +17,8 @@ test "a phrase becomes one frame for each sound" {
 }
 
 test "case, spacing and a final period are optional" {
-  expect write(parse_phrase("  HH-AY\t,'y-uw ")) == "hh-ay, 'y-uw."
-  expect write(parse_phrase("sh-sh !")) == "sh-sh!"
+  expect write(parse_entry("  HH-AY\t,'y-uw ")) == "hh-ay, 'y-uw."
+  expect write(parse_entry("sh-sh !")) == "sh-sh!"
 }
 
 test "blank lines, comments and a byte-order mark are skipped" {
@@ -29,20 +32,43 @@ test "a carriage return alone ends a line" {
 
 test "a mistake is reported with its line" {
   expect parse("ay\n\nq-ay") fails BadLine { number: 3, problem: :unknown_sound("q") }
-  expect parse_phrase("pause") fails :unknown_sound("pause")
-  expect parse_phrase("ay. ay.") fails :unknown_sound("ay.")
-  expect parse_phrase("''ay") fails :unknown_sound("'ay")
-  expect parse_phrase("m--ay") fails :missing_sound("m--ay")
-  expect parse_phrase("' ay") fails :missing_sound("'")
-  expect parse_phrase("hh-ax-l-ow") fails :two_vowels("hh-ax-l-ow")
-  expect parse_phrase(each(".", ",", ", ,!")) fails :no_sounds
+  expect parse_entry("pause") fails :unknown_sound("pause")
+  expect parse_entry("ay. ay.") fails :unknown_sound("ay.")
+  expect parse_entry("''ay") fails :unknown_sound("'ay")
+  expect parse_entry("m--ay") fails :missing_sound("m--ay")
+  expect parse_entry("' ay") fails :missing_sound("'")
+  expect parse_entry("hh-ax-l-ow") fails :two_vowels("hh-ax-l-ow")
+  expect parse_entry(each(".", ",", ", ,!")) fails :no_sounds
+}
+
+test "a line may begin with a name" {
+  name = each("a", "ma_2", "aa", "n", "sixteen_letters_")
+  line = each("{name}: 'aa!", "  {name}:'aa !  # note: a shout")
+  expect parse(line).map(write) == ["{name}: 'aa!"]
+}
+
+test "a bad or repeated name is reported with its line" {
+  name = each("", "Yes", "yeS", "2a", "_a", "a-b", "a b", "yes ", "é", "seventeen_letters")
+  expect parse("ay\n{name}: ay") fails BadLine { number: 2, problem: :bad_name(name) }
+  expect parse("a: ay\nb: ay\nay\nay\na: iy") fails BadLine {
+    number: 5,
+    problem: :repeated_name("a"),
+  }
+
+  expect parse_entry("a: b: ay") fails :unknown_sound("b:")
+  expect parse_entry(each("a:", "a: ,!")) fails :no_sounds
 }
 
 type Spoken = Sound where it != :pause
 type Consonant = Sound where it != :pause and not it.is_vowel()
 data Syllable { stress: Stress, first: Spoken, rest: List<Consonant>, then_pause: Bool }
 
-test "what's written reads back the same" (first: Syllable, rest: List<Syllable>, ending: Ending) {
+test "what's written reads back the same" (
+  spelling: Spelling?,
+  first: Syllable,
+  rest: List<Syllable>,
+  ending: Ending,
+) {
   var frames = List<Frame>()
   for syllable in [first] + rest {
     frames.push(Frame { sound: syllable.first, start: syllable.stress })
@@ -50,8 +76,8 @@ test "what's written reads back the same" (first: Syllable, rest: List<Syllable>
     if syllable.then_pause { frames.push(phrases.pause) }
   }
 
-  phrase = Phrase { frames, ending }
-  expect parse_phrase(write(phrase)) == phrase
+  entry = Entry { name: spelling?.name(), frames, ending }
+  expect parse_entry(write(entry)) == entry
 }
 
 table LineEnd | text: Str {

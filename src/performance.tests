@@ -1,9 +1,9 @@
-import ./notation
+import ./samples { phrases_in }
 
 // Each phrase that's heard, with the millisecond at which it starts, and then the time at the end.
 fn timeline(playlist: [Size], interruptions: [(Size, Size)]) -> Text {
   // These last 310 and 240 ms, and leave the jaw shut.
-  rom = notation.parse("'aa-m\nm m m")
+  rom = phrases_in("'aa-m\nm m m")
   script = Script {
     playlist,
     interruptions: interruptions.map(((phrase, at_ms)) => Interruption { phrase, at_ms }),

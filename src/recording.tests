@@ -1,6 +1,5 @@
 import codec
-import ./notation
-import ./samples { Sample }
+import ./samples { Sample, phrases_in }
 
 fn jaw_rows(recording: Recording) -> Text { recording.jaw_bytes().utf8_lossy() }
 
@@ -12,7 +11,7 @@ test "the header is that of a mono, 16-bit WAV file at 10 kHz" {
 }
 
 test "a row has the command that's sent, and what's seen and heard" {
-  rom = notation.parse("'aa-m")
+  rom = phrases_in("'aa-m")
   text = jaw_rows(Recording(rom, Motor { travel: 3, lag: 1 }, first_phrase))
   rows = text.lines()
   expect rows[..6] == [
@@ -41,7 +40,7 @@ test "the pitch doesn't change the number of samples" (
   low: Pitch,
   high: Pitch,
 ) {
-  rom = [sample.phrase()] + notation.parse("'m-aa")
+  rom = [sample.phrase()] + phrases_in("'m-aa")
   script = Script {
     playlist: [0],
     interruptions: [performance.Interruption { phrase: 1, at_ms: 4 * Int(interrupt_ms) }],

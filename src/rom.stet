@@ -1,16 +1,20 @@
 // Packs phrases into the toy's ROM, and reads them back.
 //
 //   4 bytes   "VBX1"
-//   then      each phrase, as a byte for each frame and a byte for its ending
+//   then      each phrase, as its name if it has one, a byte for each frame and a byte for its ending
 //   4 bytes   the CRC-32 of all that came before, low byte first
 //
 // In a frame, the low six bits are the sound's position in `Sound`. The top two are 0 if the frame
 // continues a syllable, or else 1, 2 or 3 to start a weak, stressed or emphatic one. In an ending,
 // the low six bits are all set, and the top two are its position in `Ending`.
+//
+// A name is in ASCII, and is followed by the byte 0x3e, which no sound has. No character of a name
+// is also an ending, so the endings alone divide a ROM into its phrases.
 must not panic
 
 import crc
-import ./phrases { Ending, Frame, Phrase, Stress }
+import ./entries { Entry, Name, has_repeated_name, is_name }
+import ./phrases { Ending, Frame, Stress }
 import ./sounds { Sound }
 
 pub const capacity = 4096
@@ -19,6 +23,7 @@ const magic = "VBX1"
 const checksum_size = 4
 const sound_codes = 64
 const ending_code = sound_codes - 1
+const name_end: u8 = 0x3e
 
 // `fitting` is how many of the phrases there was room for.
 pub data TooLarge { fitting: Int }
@@ -26,67 +31,96 @@ pub data TooLarge { fitting: Int }
 pub table Damaged | message: Str {
   not_a_rom       | "it isn't a voice box ROM"
   checksum        | "its checksum is wrong, so it's damaged"
-  bad_frame       | "it has a frame that makes no sense"
+  bad_frame       | "it has a frame or a name that makes no sense"
+  repeated_name   | "two of its phrases have the same name"
 }
 
-pub fn pack(phrase_list: [Phrase]) -> List<u8> {
-  // A ROM takes 8 bytes, and a byte for each sound and each phrase. It's refused only past 4,096.
-  spec size = 8 + phrase_list.sum(phrase => phrase.frames.size + 1)
+pub fn pack(stored: [Entry]) -> List<u8> {
+  // A ROM takes 8 bytes besides its phrases. It's refused only past 4,096.
+  spec size = 8 + stored.sum(cost)
   claim fails == (size > 4096)
   claim if succeeds { result.size == size }
-  claim if succeeds { holds(result, phrase_list) and is_sealed(result) }
+  claim if succeeds { holds(result, stored) and is_sealed(result) }
 
   var image = copy magic.bytes
-  for index, phrase in phrase_list {
-    invariant image.size == 4 + phrase_list[..index].sum(each => each.frames.size + 1)
+  for index, entry in stored {
+    invariant image.size == 4 + stored[..index].sum(cost)
     invariant image.size + checksum_size <= capacity
 
-    if image.size + phrase.frames.size + 1 + checksum_size > capacity {
+    name_size = if entry.name is some(name) { name.size + 1 } else { 0 }
+    if image.size + name_size + entry.frames.size + 1 + checksum_size > capacity {
       fail TooLarge { fitting: index }
     }
 
-    image.extend(phrase.frames.map(frame_byte))
-    image.push(ending_byte(phrase.ending))
+    if entry.name is some(name) {
+      image.extend(name)
+      image.push(name_end)
+    }
+
+    image.extend(entry.frames.map(frame_byte))
+    image.push(ending_byte(entry.ending))
   }
 
   image.put_le32(crc.crc32(0, image))
   image
 }
 
-pub fn unpack(image: [u8]) -> List<Phrase> {
-  claim succeeds == (is_sealed(image) and is_well_formed(image[4..image.size - 4]))
-  claim if succeeds { holds(image, result) }
+// A phrase takes a byte for each frame and one for its ending. A name takes its length and one
+// more.
+spec fn cost(entry: Entry) -> Int {
+  entry.frames.size + 1 + if entry.name is some(name) { name.size + 1 } else { 0 }
+}
+
+pub fn unpack(image: [u8]) -> List<Entry> {
+  // A ROM is accepted exactly if it's what some phrases with different names would be packed as.
+  claim if succeeds {
+    is_sealed(image) and holds(image, result) and not has_repeated_name(result)
+  }
+
+  claim every stored: List<Entry> {
+    if is_sealed(image) and holds(image, stored) and not has_repeated_name(stored) {
+      succeeds and result == stored
+    }
+  }
 
   if not image.starts_with(magic) { fail Damaged.not_a_rom }
   if not (magic.size + checksum_size <= image.size <= capacity) { fail Damaged.not_a_rom }
 
   end = image.size - checksum_size
   if image.load_le32(end) != crc.crc32(0, image[..end]) { fail Damaged.checksum }
-  read_phrases(image[magic.size..end]) else fail Damaged.bad_frame
+  stored = read_entries(image[magic.size..end]) else fail Damaged.bad_frame
+  if has_repeated_name(stored) { fail Damaged.repeated_name }
+  stored
 }
 
-fn read_phrases(bytes: [u8]) -> List<Phrase>? {
-  claim (result is not none) == is_well_formed(bytes)
+fn read_entries(bytes: [u8]) -> List<Entry>? {
   claim if result is some(found) { bytes_of(found) == bytes }
 
-  var read = List<Phrase>(), frames = List<Frame>()
+  var read = List<Entry>(), start = 0
   for at, byte in bytes {
-    invariant bytes_of(read) + frames.map(frame_byte) == bytes[..at]
-    invariant frames.is_empty() == (at == 0 or is_ending(bytes[at - 1]))
-    invariant frames.is_empty() or phrases.starts_with_syllable(frames)
-    invariant every earlier in 0..at { fits_at(bytes, earlier) }
+    invariant 0 <= start <= at and bytes_of(read) == bytes[..start]
 
     if ending_from(byte) is some(ending) {
-      if frames.is_empty() { return none }
-      read.push(Phrase { frames: replace(edit frames, []), ending })
-    } else {
-      frame = try frame_from(byte)
-      if frames.is_empty() and frame.start is none { return none }
-      frames.push(frame)
+      read.push(try read_entry(bytes[start..at], ending))
+      start = at + 1
     }
   }
 
-  if frames.is_empty() { read } else { none }
+  if start == bytes.size { read } else { none }
+}
+
+// Reads all of a phrase that comes before its ending.
+fn read_entry(bytes: [u8], ending: Ending) -> Entry? {
+  (label, some(rest)) = bytes.cut(name_end)
+    else return Entry { name: none, frames: try read_frames(bytes), ending }
+  name = try Name.of(try label.utf8())
+  Entry { name, frames: try read_frames(rest), ending }
+}
+
+fn read_frames(bytes: [u8]) -> List<Frame>? {
+  var frames = List<Frame>()
+  for byte in bytes { frames.push(try frame_from(byte)) }
+  if phrases.starts_with_syllable(frames) { frames } else { none }
 }
 
 fn frame_byte(frame: Frame) -> u8 {
@@ -114,59 +148,28 @@ fn ending_from(byte: u8) -> Ending? {
 }
 
 // The toy says what was written.
-pub proof fn unpacking_undoes_packing(phrase_list: [Phrase]) {
-  require phrase_list.sum(phrase => phrase.frames.size + 1) <= capacity - 8
+pub proof fn unpacking_undoes_packing(stored: [Entry]) {
+  require stored.sum(cost) <= capacity - 8, not has_repeated_name(stored)
 
-  claim unpack(pack(phrase_list)) == phrase_list
-
-  packed_is_well_formed(phrase_list)
-  same_bytes_same_phrases(unpack(pack(phrase_list)), phrase_list)
+  claim unpack(pack(stored)) == stored
 }
 
-spec fn holds(image: [u8], phrase_list: [Phrase]) -> Bool {
-  image.size >= 8 and image[4..image.size - 4] == bytes_of(phrase_list)
+spec fn holds(image: [u8], stored: [Entry]) -> Bool {
+  image.size >= 8 and image[4..image.size - 4] == bytes_of(stored)
 }
 
-spec fn bytes_of(phrase_list: [Phrase]) -> [u8] {
-  last = phrase_list.last() else return []
-  bytes_of(phrase_list[..phrase_list.size - 1])
-    + last.frames.map(frame_byte)
-    + [ending_byte(last.ending)]
+spec fn bytes_of(stored: [Entry]) -> [u8] {
+  last = stored.last() else return []
+  bytes_of(stored[..stored.size - 1]) + body_of(last) + [ending_byte(last.ending)]
+}
+
+spec fn body_of(entry: Entry) -> [u8] {
+  name = entry.name else return entry.frames.map(frame_byte)
+  name.bytes + [name_end] + entry.frames.map(frame_byte)
 }
 
 spec fn is_sealed(image: [u8]) -> Bool {
   8 <= image.size <= 4096
     and image.starts_with(magic)
     and image.load_le32(image.size - 4) == crc.crc32(0, image[..image.size - 4])
-}
-
-spec fn is_ending(byte: u8) -> Bool { ending_from(byte) is not none }
-
-// A phrase opens with a frame that starts a syllable, and any frame or ending can follow a frame.
-spec fn fits_at(bytes: [u8], at: Int) -> Bool {
-  byte = bytes.get(at) else return false
-  if at == 0 or is_ending(bytes[at - 1]) { return frame_from(byte)?.start is not none }
-  is_ending(byte) or frame_from(byte) is not none
-}
-
-spec fn is_well_formed(bytes: [u8]) -> Bool {
-  (bytes.is_empty() or is_ending(bytes[bytes.size - 1]))
-    and every at in 0..bytes.size { fits_at(bytes, at) }
-}
-
-proof fn packed_is_well_formed(phrase_list: [Phrase]) {
-  claim is_well_formed(bytes_of(phrase_list))
-
-  if not phrase_list.is_empty() { packed_is_well_formed(phrase_list[..phrase_list.size - 1]) }
-}
-
-proof fn same_bytes_same_phrases(first: [Phrase], second: [Phrase]) {
-  require bytes_of(first) == bytes_of(second)
-
-  claim first == second
-
-  if first.is_empty() or second.is_empty() { return }
-  (first_rest, second_rest) = (first[..first.size - 1], second[..second.size - 1])
-  packed_is_well_formed(first_rest)
-  same_bytes_same_phrases(first_rest, second_rest)
 }

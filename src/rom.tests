@@ -1,9 +1,9 @@
 import ./notation
-import ./samples { Sample }
+import ./samples { Sample, Spelling }
 
 fn with_checksum(bytes: [u8]) -> List<u8> { concat([bytes, crc.crc32(0, bytes).le_bytes()]) }
 
-fn phrase_of_size(sounds: Int) -> Phrase { notation.parse_phrase("aa ".repeat(sounds)) }
+fn phrase_of_size(sounds: Int) -> Entry { notation.parse_entry("aa ".repeat(sounds)) }
 
 test "the format, worked by hand" {
   // m, aa, iy and g are sounds 21, 6, 1 and 38. The checksum is from another CRC-32 program.
@@ -15,6 +15,11 @@ test "the format, worked by hand" {
   ])
 }
 
+test "a name is kept in ASCII, before its phrase" {
+  expect pack(notation.parse("ma_2: 'm-aa?"))
+    == with_checksum(concat(["VBX1", "ma_2", [0x3e, 0x80 + 21, 6, 0x7f]]))
+}
+
 // ROMs that are already in toys depend on this order.
 test "the sounds keep their codes" {
   expect Sound.all.map(sound => sound.name).join(" ")
@@ -22,8 +27,19 @@ test "the sounds keep their codes" {
       + "hh f v th dh s z sh zh p b t d k g ch jh"
 }
 
-test "unpacking undoes packing" (generated: List<Sample>) {
-  packed = generated.first_items(200).map(sample => sample.phrase())
+test "unpacking undoes packing" (generated: List<(Spelling?, Sample)>) {
+  var packed = List<Entry>()
+  for (spelling, sample) in generated.first_items(200) {
+    name = spelling?.name()
+    is_taken = packed.any(entry => entry.name == name)
+    packed.push(Entry {
+      ..Entry.unnamed(sample.phrase()),
+      name: if is_taken { none } else { name },
+    })
+  }
+
+  // So many long names may not fit.
+  _ = pack(packed) catch too_large { packed.truncate(too_large.fitting) }
   expect unpack(pack(packed)) == packed
 }
 
@@ -34,8 +50,14 @@ test "a ROM can be filled to its last byte, and no further" {
   expect pack(hundred + [phrase_of_size(88)]) fails TooLarge { fitting: 100 }
 }
 
+test "a name counts toward the ROM's size" {
+  fitting = notation.parse("abc: " + "aa ".repeat(4083))
+  expect pack(fitting).size == 4096 and unpack(pack(fitting)) == fitting
+  expect pack(notation.parse("abcd: " + "aa ".repeat(4083))) fails TooLarge { fitting: 0 }
+}
+
 test "a ROM with any bit flipped, or cut short anywhere, is refused" {
-  image = pack(notation.parse("'m-aa m-iy?\n^g-ow!"))
+  image = pack(notation.parse("'m-aa m-iy?\ngo: ^g-ow!"))
   for at in 0..image.size {
     expect unpack(image[..at]) fails Damaged.not_a_rom | Damaged.checksum
     for bit in 0..8 {
@@ -54,4 +76,21 @@ test "a right checksum doesn't excuse impossible frames" {
   // An unknown sound, an unknown ending, no ending, no frames, and no start to the first syllable.
   frames: List<u8> = each([0x40 + 41, 0x3f], [0x41, 0xff], [0x41], [0x3f], [0x01, 0x3f])
   expect unpack(with_checksum(concat(["VBX1", frames]))) fails Damaged.bad_frame
+}
+
+fn named(name: [u8]) -> List<u8> { concat([name, [0x3e, 0x41, 0x3f]]) }
+
+test "a right checksum doesn't excuse a bad or repeated name" {
+  for name in ["", "A", "2", "_", "a b", "é", "seventeen_letters", "a\u{3e}b"] {
+    expect unpack(with_checksum(concat(["VBX1", named(name)]))) fails Damaged.bad_frame
+  }
+
+  expect unpack(with_checksum(concat(["VBX1", named([0x61, 0xe1])]))) fails Damaged.bad_frame
+  expect unpack(with_checksum(concat(["VBX1a", [0x3e, 0x3f]]))) fails Damaged.bad_frame
+  expect unpack(with_checksum(concat([
+    "VBX1",
+    named("a"),
+    named("b"),
+    named("a"),
+  ]))) fails Damaged.repeated_name
 }

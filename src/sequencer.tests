@@ -1,5 +1,4 @@
-import ./notation
-import ./samples { Sample }
+import ./samples { Sample, phrase_in }
 
 fn play(phrase: Phrase, travel: Travel) -> List<Beat> {
   rom: List<Phrase> = [phrase]
@@ -14,7 +13,7 @@ fn first_notes(beats: [Beat]) -> List<Note> {
 }
 
 fn lengths(text: Str, travel: Travel) -> List<Int> {
-  first_notes(play(notation.parse_phrase(text), travel)).map(note => note.length)
+  first_notes(play(phrase_in(text), travel)).map(note => note.length)
 }
 
 test "stress and the end of a clause stretch a vowel" {
@@ -32,20 +31,20 @@ test "a slow motor slows only the vowel before a lip-closing sound" {
 }
 
 test "a very slow motor opens for the vowel's usual length, and then has to come back" {
-  beats = play(notation.parse_phrase("'aa m-ax"), 400)
+  beats = play(phrase_in("'aa m-ax"), 400)
   expect beats[..68].map(beat => beat.jaw.end())
     == List.filled_by(34, at => at + 1) + List.filled_by(34, at => 33 - at)
   expect beats[68].note?.frame.sound == :m
 }
 
 test "the jaw is told to shut in time, with at most a tick to spare" {
-  beats = play(notation.parse_phrase("'aa m-ax"), 10)
+  beats = play(phrase_in("'aa m-ax"), 10)
   expect beats[..34].map(beat => beat.jaw.target) == List.filled(24, 9) + List.filled(10, 0)
   expect beats[32].jaw.start == 1 and beats[33].jaw.start == 0
 }
 
 test "once it's told to shut, the jaw isn't told anything else before the lips close" {
-  beats = play(notation.parse_phrase("'b-ao-t-s m"), each(1..=60))
+  beats = play(phrase_in("'b-ao-t-s m"), each(1..=60))
   targets = beats[14..].map(beat => beat.jaw.target)
   expect targets[targets.find(shut) else panic("it shuts")..].all(target => target == shut)
 }

@@ -1,5 +1,4 @@
-import ./notation
-import ./samples { Sample }
+import ./samples { Sample, phrases_in }
 
 // Makes each request after running for its number of ticks, and then runs until the toy is idle.
 fn run(rom: [Phrase], motor: Motor, requests: [(Int, Size)]) -> List<Tick> {
@@ -29,7 +28,7 @@ const examples = "'n-aa-m d-aa, d-aa\n's-iy\n'b-iy"
 const quick = Motor { travel: 10, lag: 4 }
 
 fn hear(motor: Motor, requests: [(Int, Size)]) -> Text {
-  heard(run(notation.parse(examples), motor, requests))
+  heard(run(phrases_in(examples), motor, requests))
 }
 
 test "the voice starts when the motor does" {
@@ -57,7 +56,7 @@ test "an interruption that starts with the lips waits for the jaw" {
 
 test "the longest wait for a phrase is the motor's lag and then its whole travel" {
   // The first ^aa lasts 43 ticks and leaves the jaw wide open, and the second has been commanded.
-  ticks = run(notation.parse("^aa ^aa\n'b-iy"), Motor { travel: 30, lag: 10 }, [(0, 0), (53, 1)])
+  ticks = run(phrases_in("^aa ^aa\n'b-iy"), Motor { travel: 30, lag: 10 }, [(0, 0), (53, 1)])
   expect heard(ticks) == "aa@10 b@{53 + 10 + 30} iy@107"
 }
 
@@ -75,7 +74,7 @@ test "a motor that's fed the commands is shut for every p, b and m" (
   motor: Motor,
   requests: Requests,
 ) {
-  rom = [first.phrase(), second.phrase()] + notation.parse("^m-aa ^aa-m-p b-ay\n's-p-ay ^aa")
+  rom = [first.phrase(), second.phrase()] + phrases_in("^m-aa ^aa-m-p b-ay\n's-p-ay ^aa")
   ticks = run(rom, motor, requests.map(((wait, phrase)) => (Int(wait), phrase)))
 
   var position = 0
@@ -93,7 +92,7 @@ test "a motor that's fed the commands is shut for every p, b and m" (
 
 test "whenever it's interrupted, a phrase is unchanged up to the end of that syllable" {
   motor = Motor { travel: each(1, 20, 60), lag: each(0, 4, 50) }
-  rom = notation.parse("^m-aa ax 'b-ih-g, s-m-ay-l\n's-iy")
+  rom = phrases_in("^m-aa ax 'b-ih-g, s-m-ay-l\n's-iy")
   alone = run(rom, motor, [(0, 0)]).map(tick => tick.beat.note)
 
   for asked in 0..alone.size {
