@@ -11,14 +11,16 @@ import ./notation
 import ./performance { Interruption, Script }
 import ./recording { Recording }
 import ./rom
+import ./sentences { Sentence }
 import ./sounds { tick_ms }
 import ./toy { Motor }
+import ./utterances { Utterance }
 import ./voice { tick_samples }
 
 // Gives a talking toy a voice, from a few bytes for each syllable.
 type Command =
-  | pack(phrases: cli.File, PackOptions)               // pack a text file of phrases into a ROM
-  | list(rom: cli.File)                                // print the phrases in a ROM
+  | pack(phrases: cli.File, PackOptions)  // pack a text file of phrases into a ROM
+  | list(rom: cli.File, sentence: List<Sentence>)  // print these sentences, or else all the phrases
   | say(rom: cli.File, phrase: List<Int>, SayOptions)  // speak these numbered phrases in turn
 
 data PackOptions {
@@ -94,8 +96,16 @@ fn pack(source: Path, out: Path) {
   )
 }
 
-fn list(rom_file: Path) {
-  for index, entry in load(rom_file) { Console.print("{notation.write(entry)}  # {index + 1}") }
+fn list(rom_file: Path, asked: [Sentence]) {
+  stored = load(rom_file)
+  if asked.is_empty() {
+    for index, entry in stored { Console.print("{notation.write(entry)}  # {index + 1}") }
+    return
+  }
+
+  // Nothing is printed unless every sentence can be put together.
+  spoken = asked.map(sentence => utter(stored, sentence).phrase)
+  for phrase in spoken { Console.print(notation.write(Entry.unnamed(phrase))) }
 }
 
 fn say(rom_file: Path, playlist: [Int], options: SayOptions) {
@@ -160,6 +170,10 @@ fn script_for(playlist: [Int], cues: [Cue], phrase_count: Size) -> Script {
   }
 }
 
+fn utter(stored: [Entry], sentence: Sentence) -> Utterance {
+  Utterance(stored, sentence) catch problem { fail Refused { message: "{problem}" } }
+}
+
 fn load(rom_file: Path) -> List<Entry> {
   image = io.read(rom_file, max_bytes: rom.capacity) catch io.Error { reason: :too_large, .. } {
     fail unusable(:not_a_rom)
@@ -179,7 +193,7 @@ fn refuse_overwrite(kept: Path, out: Path) {
 fn run(command: Command) {
   match command {
     :pack(source, options) => pack(source.path(), options.out.path())
-    :list(rom_file) => list(rom_file.path())
+    :list(rom_file, asked) => list(rom_file.path(), asked)
     :say(rom_file, playlist, options) => say(rom_file.path(), playlist, options)
   }
 }

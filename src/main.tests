@@ -1,10 +1,10 @@
 // These tests run the real main on a simulated machine.
 import server/scenarios { CommandResult, check_all_or_nothing, read_file, run_command, write_file }
 import ./glide { Glider }
+import ./phrases { Phrase }
 import ./samples { phrases_in }
 import ./sequencer { Note }
 import ./voice { Voice }
-import ./phrases { Phrase }
 
 const robot: [u8] = embed "../examples/robot.txt"
 
@@ -25,6 +25,17 @@ test "list prints what was packed" with scenarios {
   with_tool(() => {
     expect run_command("list toy.rom")
       == CommandResult { stdout: "'m-aa m-ax.  # 1\n^hh-ay!  # 2\n" }
+  })
+}
+
+test "list writes out sentences, or prints nothing if one is refused" with scenarios {
+  with_tool(() => {
+    expect run_command("list toy.rom 1+2 1")
+      == CommandResult { stdout: "'m-aa m-ax ^hh-ay!\n'm-aa m-ax.\n" }
+    expect run_command("list toy.rom 1 2+bob") == refusal(`there's no phrase called "bob"`)
+
+    malformed = run_command("list toy.rom 1 bob 2+")
+    expect malformed.exit_code == 2 and malformed.stdout == ""
   })
 }
 

@@ -1,0 +1,18 @@
+test "a sentence is pieces joined by +" {
+  expect Sentence.read("hello+04+n")
+    == Sentence { said: [:named("hello"), :numbered("04"), :named("n")] }
+}
+
+test "a sentence prints as it was written" {
+  text = each("1", "0", "99999999999999999999", "ma_2+4+sixteen_letters_")
+  expect Sentence.read(text)?.text() == text
+}
+
+test "anything else isn't a sentence" {
+  for text in [
+    "", "+", "+1", "-1", "1+", "1++2", "1 2", " 1", "1.0", "1a", "_", "Hi", "é",
+    "seventeen_letters",
+  ] {
+    expect Sentence.read(text) is none
+  }
+}
