@@ -10,18 +10,19 @@ import ./jaw
 import ./notation
 import ./performance { Interruption, Script }
 import ./recording { Recording }
+import ./repertoire { Repertoire }
 import ./rom
 import ./sentences { Sentence }
 import ./sounds { tick_ms }
 import ./toy { Motor }
-import ./utterances { Utterance }
+import ./utterances { Origin, Unspeakable, Utterance }
 import ./voice { tick_samples }
 
 // Gives a talking toy a voice, from a few bytes for each syllable.
 type Command =
   | pack(phrases: cli.File, PackOptions)  // pack a text file of phrases into a ROM
   | list(rom: cli.File, sentence: List<Sentence>)  // print these sentences, or else all the phrases
-  | say(rom: cli.File, phrase: List<Int>, SayOptions)  // speak these numbered phrases in turn
+  | say(rom: cli.File, sentence: List<Sentence>, SayOptions)  // speak these sentences in turn
 
 data PackOptions {
   out: cli.File,  // the ROM to write
@@ -30,7 +31,7 @@ data PackOptions {
 data SayOptions {
   audio: cli.File,             // the WAV file to write
   jaw: cli.File,               // the CSV file of jaw movements to write
-  interrupt: List<Cue>,        // ask for a phrase at a time, as in 4@900
+  interrupt: List<Cue>,        // ask for a sentence at a time, as in 4@900
   pitch: Pitch = 110,          // the voice's pitch
   jaw_travel: TravelMs = 100,  // how long the motor takes from shut to wide open
   jaw_lag: LagMs = 20,         // how long the motor takes to obey a command
@@ -44,18 +45,18 @@ type LagMs = Int
   where 0 <= it <= toy.max_lag * tick_ms and it % tick_ms == 0,
     "must be a multiple of 5, from 0 to 500"
 
-data Cue { phrase: Int, at_ms: Size }
+data Cue { sentence: Sentence, at_ms: Size }
 
 Cue is Shown {
-  fn text(self) -> Text { "{@phrase}@{@at_ms}" }
+  fn text(self) -> Text { "{@sentence}@{@at_ms}" }
 }
 
 Cue is FromText {
-  misfit = "must be a phrase's number and a time in milliseconds, as in 4@900"
+  misfit = "must be a sentence and a time in milliseconds, as in 4@900"
 
   fn read(text: Str) -> Cue? {
-    (phrase, some(time)) = text.cut('@') else return none
-    Cue { phrase: try phrase.to_int(), at_ms: try Size.of(try time.to_int()) }
+    (sentence, some(time)) = text.cut('@') else return none
+    Cue { sentence: try Sentence.read(sentence), at_ms: try Size.of(try time.to_int()) }
   }
 }
 
@@ -64,7 +65,7 @@ Command is cli.Cli
 SayOptions is cli.Cli {
   audio as "--audio WAV",
   jaw as "--jaw CSV",
-  interrupt as "--interrupt PHRASE@MS",
+  interrupt as "--interrupt SENTENCE@MS",
   pitch as "--pitch HZ",
   jaw_travel as "--jaw-travel MS",
   jaw_lag as "--jaw-lag MS"
@@ -104,24 +105,25 @@ fn list(rom_file: Path, asked: [Sentence]) {
   }
 
   // Nothing is printed unless every sentence can be put together.
-  spoken = asked.map(sentence => utter(stored, sentence).phrase)
+  spoken = asked.map(sentence => Utterance(stored, sentence).phrase)
   for phrase in spoken { Console.print(notation.write(Entry.unnamed(phrase))) }
 }
 
-fn say(rom_file: Path, playlist: [Int], options: SayOptions) {
+fn say(rom_file: Path, playlist: [Sentence], options: SayOptions) {
   (audio_file, jaw_file) = (options.audio.path(), options.jaw.path())
   refuse_overwrite(rom_file, audio_file)
   refuse_overwrite(rom_file, jaw_file)
   refuse_overwrite(audio_file, jaw_file)
 
-  loaded = load(rom_file).map(entry => entry.phrase())
-  script = script_for(playlist, options.interrupt, loaded.size)
+  stored = load(rom_file)
+  var spoken = Repertoire(stored)
+  script = script_for(playlist, options.interrupt, edit spoken)
   motor = Motor { travel: options.jaw_travel / tick_ms, lag: options.jaw_lag / tick_ms }
-  session = Recording(loaded, motor, script) catch _ {
+  session = Recording(spoken.phrases, motor, script) catch _ {
     fail Refused { message: "that would be too long for a WAV file" }
   }
 
-  save_recording(session, options.pitch, audio_file, jaw_file)
+  save_recording(session, spoken.origins, options.pitch, audio_file, jaw_file)
 
   // Two names for a new file only turn out to be the same once it exists. An old file was refused
   // above, so this one was made just now.
@@ -135,43 +137,42 @@ fn say(rom_file: Path, playlist: [Int], options: SayOptions) {
 
 // Both files are on the disk in full before either takes its name, so if either can't be written,
 // neither is replaced.
-fn save_recording(session: Recording, pitch: Pitch, audio_file: Path, jaw_file: Path) {
+fn save_recording(
+  session: Recording,
+  origins: [List<Origin>],
+  pitch: Pitch,
+  audio_file: Path,
+  jaw_file: Path,
+) {
   // `save_with` drops what's sent to /dev/null, and refuses any other device.
   if io.stat(audio_file)?.kind == :char_device {
-    io.save_with(audio_file, _ => save_jaw(session, jaw_file))
+    io.save_with(audio_file, _ => save_jaw(session, origins, jaw_file))
     return
   }
 
   file_changes.save_by_writer(audio_file, audio => {
     session.write_audio(pitch, bytes => audio.add(bytes))
     audio.sync()
-    save_jaw(session, jaw_file)
+    save_jaw(session, origins, jaw_file)
   })
 }
 
-fn save_jaw(session: Recording, jaw_file: Path) {
-  io.save_with(jaw_file, add => session.write_jaw(add))
+fn save_jaw(session: Recording, origins: [List<Origin>], jaw_file: Path) {
+  io.save_with(jaw_file, add => session.write_jaw(origins, add))
 }
 
-// People number phrases from 1.
-fn script_for(playlist: [Int], cues: [Cue], phrase_count: Size) -> Script {
-  numbers = playlist + cues.map(cue => cue.phrase)
-  if numbers.is_empty() {
+fn script_for(playlist: [Sentence], cues: [Cue], edit spoken: Repertoire) -> Script {
+  if playlist.is_empty() and cues.is_empty() {
     fail Refused { message: "name a phrase to say, by its number" }
   }
 
-  if numbers.first_where(number => not (1 <= number <= phrase_count)) is some(number) {
-    fail Refused { message: "there's no phrase {number}, as the ROM has {phrase_count}" }
-  }
-
   Script {
-    playlist: playlist.map(number => number - 1),
-    interruptions: cues.map(cue => Interruption { phrase: cue.phrase - 1, at_ms: cue.at_ms }),
+    playlist: playlist.map(sentence => spoken.add(sentence)),
+    interruptions: cues.map(cue => Interruption {
+      phrase: spoken.add(cue.sentence),
+      at_ms: cue.at_ms,
+    }),
   }
-}
-
-fn utter(stored: [Entry], sentence: Sentence) -> Utterance {
-  Utterance(stored, sentence) catch problem { fail Refused { message: "{problem}" } }
 }
 
 fn load(rom_file: Path) -> List<Entry> {
@@ -203,6 +204,7 @@ fn main() -> u8 {
   run(command) catch e {
     return match e {
       Refused(refused) => io.report(1, "voicebox: {system.unquoted_line(refused.message)}")
+      Unspeakable(problem) => io.report(1, "voicebox: {system.unquoted_line("{problem}")}")
       io.Error(error) => io.report(2, "voicebox: {error}")
     }
   }

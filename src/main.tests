@@ -195,12 +195,58 @@ test "the audio is exactly what the jaw file's rows describe" with scenarios {
   })
 }
 
+// The jaw file's rows, with just these columns.
+fn jaw_columns(columns: [Int]) -> List<Text> {
+  text = read_file("out.csv") else panic("say wrote it")
+  text.lines()[1..].map(row => {
+    cells = row.split(',').list()
+    columns.map(column => cells[column]).join(",")
+  })
+}
+
+test "the jaw file names the stored phrase and frame that each sound comes from" with scenarios {
+  with_tool(() => {
+    expect run_say("2+1 2 2+1").exit_code == 0
+    var places = jaw_columns([3, 4, 5])
+    places.dedup()
+    joined = "2,1,hh 2,2,ay 1,1,m 1,2,aa 1,3,m 1,4,ax"
+    expect places.join(" ") == ",, {joined} ,, 2,1,hh 2,2,ay ,, {joined} ,,"
+  })
+}
+
+test "an interruption drops all that's left of a sentence" with scenarios {
+  with_tool(() => {
+    expect run_say("1+1+1 --interrupt 2+2@50").exit_code == 0
+    expect sounds_heard() == "m@20 aa@100 hh@280 ay@350 hh@600 ay@670"
+  })
+}
+
+test "a sentence sounds and moves as the same sounds do on one line" with scenarios {
+  (travel, lag, pitch) = each((100, 20, 110), (5, 0, 50), (600, 500, 400))
+  with_tool(() => {
+    options = "--jaw-travel {travel} --jaw-lag {lag} --pitch {pitch}"
+    expect run_say("2+1 1+2 --interrupt 2+1@{lag + 1000} {options}").exit_code == 0
+    joined = (outputs().0, jaw_columns([0, 1, 2, 5]))
+
+    write_file("lines.txt", "^hh-ay 'm-aa m-ax\n'm-aa m-ax ^hh-ay!")
+    expect run_command("pack lines.txt -o toy.rom").exit_code == 0
+    expect run_say("1 2 --interrupt 1@{lag + 1000} {options}").exit_code == 0
+    expect (outputs().0, jaw_columns([0, 1, 2, 5])) == joined
+  })
+}
+
 test "say refuses what it can't do, and writes nothing" with scenarios {
   with_tool(() => {
     expect run_say("") == refusal("name a phrase to say, by its number")
     expect run_say("0") == refusal("there's no phrase 0, as the ROM has 2")
     expect run_say("1 --interrupt 3@0") == refusal("there's no phrase 3, as the ROM has 2")
+    expect run_say("1 --interrupt 2+bob@0") == refusal(`there's no phrase called "bob"`)
     for option in [
+      "-1",
+      "+1",
+      "bob 1+",
+      "bob --interrupt +1@0",
+      "--interrupt -1@0",
       "--pitch 49",
       "--pitch 401",
       "--jaw-travel 0",

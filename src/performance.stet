@@ -7,8 +7,8 @@ import ./toy { Motor, Setup, Tick, Toy }
 
 pub data Interruption { phrase: Size, at_ms: Size }
 
-// Phrases are named by their positions in the ROM. Those in `playlist` take turns, and wait for any
-// interruption to finish.
+// Phrases are named by their positions in the toy's list. Those in `playlist` take turns, and wait
+// for any interruption to finish.
 pub data Script { playlist: List<Size>, interruptions: List<Interruption> }
 
 // The silence after a phrase, once its jaw has shut.

@@ -8,6 +8,7 @@ import ./phrases { Phrase }
 import ./sequencer { Note }
 import ./sounds { tick_ms }
 import ./toy { Motor, Setup }
+import ./utterances { Origin }
 import ./voice { Voice, sample_rate, tick_samples }
 
 const sample_size = 2
@@ -90,7 +91,8 @@ fn wav_header(data_size: Size) -> List<u8> {
   header
 }
 
-pub fn Recording.write_jaw<E>(self, add: fn([u8]) fails E) {
+// `origins` says where each frame of each phrase is stored in the ROM.
+pub fn Recording.write_jaw<E>(self, origins: [List<Origin>], add: fn([u8]) fails E) {
   add("ms,command,position,phrase,frame,sound\n")
   var show = copy @start, row = ""
   for at in 0..@ticks {
@@ -102,12 +104,13 @@ pub fn Recording.write_jaw<E>(self, add: fn([u8]) fails E) {
     row.clear()
     row.add("{at * tick_ms},{command},{position},")
     if tick.beat.note is some(note) {
-      row.add("{note.phrase + 1},{note.index + 1},{note.frame.sound.name}\n")
+      origin = origins[note.phrase][note.index]
+      row.add("{Int(origin.phrase) + 1},{Int(origin.index) + 1},{note.frame.sound.name}\n")
     } else {
       row.add(",,\n")
     }
 
-    prove row.bytes == @row_at(at)
+    prove row.bytes == @row_at(origins, at)
     add(row)
   }
 }

@@ -1,7 +1,17 @@
 import codec
 import ./samples { Sample, phrases_in }
 
-fn jaw_rows(recording: Recording) -> Text { recording.jaw_bytes().utf8_lossy() }
+// The jaw file, when each phrase is spoken just as it's stored.
+fn jaw_rows(recording: Recording) -> Text {
+  origins = List.filled_by(recording.phrases.size, phrase => {
+    List.filled_by(recording.phrases[phrase].frames.size, index => Origin {
+      phrase: u16(phrase),
+      index: u16(index),
+    })
+  })
+
+  recording.jaw_bytes(origins).utf8_lossy()
+}
 
 const first_phrase = Script { playlist: [0], interruptions: [] }
 

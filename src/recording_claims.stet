@@ -69,14 +69,14 @@ pub proof fn pitch_never_changes_length(recording: Recording, first: Pitch, seco
 }
 
 // All that `write_jaw` writes, in one piece.
-pub fn Recording.jaw_bytes(self) -> List<u8> {
+pub fn Recording.jaw_bytes(self, origins: [List<Origin>]) -> List<u8> {
   // The jaw file has a row for each tick, in order, and nothing else but its heading.
-  claim result == @lines(1 + @ticks)
+  claim result == @lines(origins, 1 + @ticks)
 
   var file = List<u8>()
   spec var count = 0
-  @write_jaw(piece => {
-    invariant count >= 0 and file == @lines(count)
+  @write_jaw(origins, piece => {
+    invariant count >= 0 and file == @lines(origins, count)
 
     file.extend(piece)
     spec count += 1
@@ -85,15 +85,15 @@ pub fn Recording.jaw_bytes(self) -> List<u8> {
   file
 }
 
-spec fn Recording.lines(self, count: Int) -> [u8] {
+spec fn Recording.lines(self, origins: [List<Origin>], count: Int) -> [u8] {
   decreases count
 
   if count <= 0 { return [] }
   if count == 1 { return "ms,command,position,phrase,frame,sound\n".bytes }
-  @lines(count - 1) + @row_at(count - 2)
+  @lines(origins, count - 1) + @row_at(origins, count - 2)
 }
 
-spec fn Recording.row_at(self, at: Int) -> [u8] {
+spec fn Recording.row_at(self, origins: [List<Origin>], at: Int) -> [u8] {
   opaque
 
   tick = @start.tick_at(at) else return []
@@ -101,7 +101,8 @@ spec fn Recording.row_at(self, at: Int) -> [u8] {
   position = tick.beat.jaw.start * 1000 / @motor.travel
   movement = "{5 * at},{command},{position},".bytes
   note = tick.beat.note else return movement + ",,\n".bytes
-  movement + "{note.phrase + 1},{note.index + 1},{note.frame.sound.name}\n".bytes
+  origin = origins.get(note.phrase)?.get(note.index) else return []
+  movement + "{Int(origin.phrase) + 1},{Int(origin.index) + 1},{note.frame.sound.name}\n".bytes
 }
 
 // The number in a row's command column. Before the first row, the motor is at rest.

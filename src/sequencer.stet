@@ -6,7 +6,7 @@ import ./phrases { Frame, Phrase, closure_after }
 
 // One tick of a frame that's being played.
 pub data Note {
-  phrase: Size,  // The phrase's position in the ROM.
+  phrase: Size,  // The phrase's position in the sequencer's list.
   index: Size,   // The frame's position in the phrase.
   frame: Frame,
   elapsed: Size,
