@@ -1,5 +1,5 @@
-// An entry is a phrase as it's written and stored, which may have a name.
-import ./phrases { Ending, Frame, Phrase, starts_with_syllable }
+// An entry is a phrase as it's written and stored, which may have a name and blanks.
+import ./phrases { Ending, Frame, Phrase }
 
 pub type Name = Text where is_name(it)
 
@@ -9,14 +9,22 @@ pub fn is_name(bytes: [u8]) -> Bool {
     and bytes.all(byte => byte is 'a'..='z' | '0'..='9' | '_')
 }
 
-pub data Entry { name: Name?, frames: List<Frame>, ending: Ending }
-  where starts_with_syllable(frames)
+pub type Slot = frame(Frame) | blank
 
-pub fn Entry.unnamed(phrase: Phrase) -> Entry {
-  Entry { name: none, frames: phrase.frames, ending: phrase.ending }
+pub data Entry { name: Name?, slots: List<Slot>, ending: Ending } where has_whole_syllables(slots)
+
+// A syllable starts at the beginning and after each blank, so no syllable spans a join.
+pub fn has_whole_syllables(slots: [Slot]) -> Bool {
+  slots.size > 0
+    and not continues_syllable(slots[0])
+    and every at in 1..slots.size { slots[at - 1] != :blank or not continues_syllable(slots[at]) }
 }
 
-pub fn Entry.phrase(self) -> Phrase { Phrase { frames: @frames, ending: @ending } }
+fn continues_syllable(slot: Slot) -> Bool { slot is :frame(frame) and frame.start is none }
+
+pub fn Entry.unnamed(phrase: Phrase) -> Entry {
+  Entry { name: none, slots: phrase.frames.map(frame => Slot.frame(frame)), ending: phrase.ending }
+}
 
 pub fn find_named(stored: [Entry], name: Str) -> Size? {
   stored.find_where(entry => entry.name is some(own) and own == name)

@@ -225,7 +225,9 @@ test "a sentence sounds and moves as the same sounds do on one line" with scenar
   (travel, lag, pitch) = each((100, 20, 110), (5, 0, 50), (600, 500, 400))
   with_tool(() => {
     options = "--jaw-travel {travel} --jaw-lag {lag} --pitch {pitch}"
-    expect run_say("2+1 1+2 --interrupt 2+1@{lag + 1000} {options}").exit_code == 0
+    write_file("parts.txt", "'m-aa m-ax\n^hh-ay!\nhi: ^hh-ay _\nboth: _ _!")
+    expect run_command("pack parts.txt -o toy.rom").exit_code == 0
+    expect run_say("2+1 both:1:2 --interrupt hi:1@{lag + 1000} {options}").exit_code == 0
     joined = (outputs().0, jaw_columns([0, 1, 2, 5]))
 
     write_file("lines.txt", "^hh-ay 'm-aa m-ax\n'm-aa m-ax ^hh-ay!")

@@ -3,16 +3,20 @@
 //   hello: hh-ax 'l-ow, ^w-er-l-d!  # Hello, world!
 //
 // The name is optional. Spaces separate syllables, and hyphens separate the sounds of a syllable. A
-// stress mark goes before its syllable, and a comma after one is a pause.
-import ./entries { Entry, Name }
+// stress mark goes before its syllable, and a comma after one is a pause. `_` in place of a
+// syllable is a blank.
+import ./entries { Entry, Name, Slot }
 import ./phrases { Ending, Frame, Stress }
 import ./sounds { Sound }
+
+const blank_mark = "_"
 
 pub type Problem =
   | unknown_sound(Text)
   | missing_sound(Text)
   | two_vowels(Text)
   | no_sounds
+  | blank_in_syllable(Text)
   | bad_name(Text)
   | repeated_name(Text)
 
@@ -25,6 +29,8 @@ BadLine is Shown {
       :missing_sound(syllable) => "a sound is missing from \"{syllable}\""
       :two_vowels(syllable) => "\"{syllable}\" has more than one vowel, so split it with a space"
       :no_sounds => "the phrase has no sounds"
+      :blank_in_syllable(syllable) =>
+        "a blank can't have a stress mark or a hyphen, as in \"{syllable}\""
       :bad_name(name) => "\"{name}\" isn't a name, which is a letter and up to 15 of a-z, 0-9 and _"
       :repeated_name(name) => "an earlier phrase is already called \"{name}\""
     }
@@ -54,14 +60,20 @@ pub fn parse(text: Str) -> List<Entry> {
 pub fn parse_entry(line: Str) -> Entry {
   (name, rest) = split_name(line.trim())
   (body, ending) = split_ending(rest)
-  var frames = List<Frame>()
+  var slots = List<Slot>()
   for index, clause in body.split(',').list() {
-    if index > 0 { frames.push(phrases.pause) }
-    for syllable in clause.words() { frames.append(parse_syllable(syllable)) }
+    if index > 0 { slots.push(:frame(phrases.pause)) }
+    for syllable in clause.words() {
+      if syllable == blank_mark {
+        slots.push(:blank)
+      } else {
+        for frame in parse_syllable(syllable) { slots.push(:frame(frame)) }
+      }
+    }
   }
 
-  if frames.all(frame => frame.sound == :pause) { fail Problem.no_sounds }
-  Entry { name, frames, ending }
+  if slots.all(slot => slot == :frame(phrases.pause)) { fail Problem.no_sounds }
+  Entry { name, slots, ending }
 }
 
 fn split_name(line: Str) -> (Name?, Str) {
@@ -83,6 +95,7 @@ fn parse_syllable(syllable: Str) -> List<Frame> {
   var frames = List<Frame>()
   for name in syllable.trim_prefix(stress.mark).split('-') {
     if name.is_empty() { fail Problem.missing_sound(syllable) }
+    if name == blank_mark { fail Problem.blank_in_syllable(syllable) }
     sound = sound_named(name) else fail Problem.unknown_sound(name)
     frames.push(Frame { sound, start: if frames.is_empty() { stress } else { none } })
   }
@@ -98,18 +111,16 @@ fn sound_named(name: Str) -> Sound? {
 }
 
 pub fn write(entry: Entry) -> Text {
-  var text = ""
-  for frame in entry.frames {
-    if frame.sound == :pause {
-      text.add(",")
-    } else if frame.start is some(stress) {
-      if not text.is_empty() { text.add(" ") }
-      text.add("{stress.mark}{frame.sound.name}")
-    } else {
-      text.add("-{frame.sound.name}")
+  var text = if entry.name is some(name) { "{name}: " } else { "" }
+  for index, slot in entry.slots {
+    space = if index == 0 { "" } else { " " }
+    match slot {
+      :blank => text.add("{space}{blank_mark}")
+      :frame(frame) if frame.sound == :pause => text.add(",")
+      :frame(Frame { sound, start: some(stress) }) => text.add("{space}{stress.mark}{sound.name}")
+      :frame(Frame { sound, start: none }) => text.add("-{sound.name}")
     }
   }
 
-  label = if entry.name is some(name) { "{name}: " } else { "" }
-  "{label}{text}{entry.ending.mark}"
+  "{text}{entry.ending.mark}"
 }

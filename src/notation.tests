@@ -3,14 +3,14 @@ import ./samples { Spelling }
 test "a phrase becomes one frame for each sound" {
   expect parse_entry("hh-ax 'l-ow, ^m-iy?") == Entry {
     name: none,
-    frames: [
-      Frame { sound: :hh, start: :weak },
-      Frame { sound: :ax },
-      Frame { sound: :l, start: :stressed },
-      Frame { sound: :ow },
-      Frame { sound: :pause, start: :weak },
-      Frame { sound: :m, start: :emphatic },
-      Frame { sound: :iy },
+    slots: [
+      :frame(Frame { sound: :hh, start: :weak }),
+      :frame(Frame { sound: :ax }),
+      :frame(Frame { sound: :l, start: :stressed }),
+      :frame(Frame { sound: :ow }),
+      :frame(Frame { sound: :pause, start: :weak }),
+      :frame(Frame { sound: :m, start: :emphatic }),
+      :frame(Frame { sound: :iy }),
     ],
     ending: :question,
   }
@@ -59,9 +59,34 @@ test "a bad or repeated name is reported with its line" {
   expect parse_entry(each("a:", "a: ,!")) fails :no_sounds
 }
 
+test "a blank stands in place of a syllable" {
+  expect parse_entry("_ m _").slots == [:blank, :frame(Frame { sound: :m, start: :weak }), :blank]
+  line = each("_.", "a: _?", "_ _!", ", _,.", "a: , _, 'aa _.")
+  expect write(parse_entry(line)) == line
+  expect write(parse_entry("a:_,_")) == "a: _, _."
+}
+
+test "a blank can't be stressed, or be part of a syllable" {
+  syllable = each("'_", "^_", "_-s", "s-_", "'s-_-t", "_-_", "_-")
+  expect parse("ay\nay {syllable}") fails BadLine {
+    number: 2,
+    problem: :blank_in_syllable(syllable),
+  }
+
+  expect parse_entry("-_") fails :missing_sound("-_")
+  expect parse_entry("__") fails :unknown_sound("__")
+}
+
 type Spoken = Sound where it != :pause
 type Consonant = Sound where it != :pause and not it.is_vowel()
-data Syllable { stress: Stress, first: Spoken, rest: List<Consonant>, then_pause: Bool }
+
+data Syllable {
+  stress: Stress,
+  first: Spoken,
+  rest: List<Consonant>,
+  then_blank: Bool,
+  then_pause: Bool,
+}
 
 test "what's written reads back the same" (
   spelling: Spelling?,
@@ -69,14 +94,15 @@ test "what's written reads back the same" (
   rest: List<Syllable>,
   ending: Ending,
 ) {
-  var frames = List<Frame>()
+  var slots = List<Slot>()
   for syllable in [first] + rest {
-    frames.push(Frame { sound: syllable.first, start: syllable.stress })
-    for sound in syllable.rest { frames.push(Frame { sound }) }
-    if syllable.then_pause { frames.push(phrases.pause) }
+    slots.push(:frame(Frame { sound: syllable.first, start: syllable.stress }))
+    for sound in syllable.rest { slots.push(:frame(Frame { sound })) }
+    if syllable.then_blank { slots.push(:blank) }
+    if syllable.then_pause { slots.push(:frame(phrases.pause)) }
   }
 
-  entry = Entry { name: spelling?.name(), frames, ending }
+  entry = Entry { name: spelling?.name(), slots, ending }
   expect parse_entry(write(entry)) == entry
 }
 

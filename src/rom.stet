@@ -1,19 +1,20 @@
 // Packs phrases into the toy's ROM, and reads them back.
 //
 //   4 bytes   "VBX1"
-//   then      each phrase, as its name if it has one, a byte for each frame and a byte for its ending
+//   then      each phrase, as its name if it has one, a byte for each frame or blank, and one for its ending
 //   4 bytes   the CRC-32 of all that came before, low byte first
 //
 // In a frame, the low six bits are the sound's position in `Sound`. The top two are 0 if the frame
 // continues a syllable, or else 1, 2 or 3 to start a weak, stressed or emphatic one. In an ending,
 // the low six bits are all set, and the top two are its position in `Ending`.
 //
-// A name is in ASCII, and is followed by the byte 0x3e, which no sound has. No character of a name
-// is also an ending, so the endings alone divide a ROM into its phrases.
+// A blank is the byte 0x7e. A name is in ASCII, and is followed by the byte 0x3e. No sound has the
+// low six bits of those two. No character of a name is also an ending, so the endings alone divide
+// a ROM into its phrases.
 must not panic
 
 import crc
-import ./entries { Entry, Name, has_repeated_name, is_name }
+import ./entries { Entry, Name, Slot, has_repeated_name, is_name }
 import ./phrases { Ending, Frame, Stress }
 import ./sounds { Sound }
 
@@ -23,6 +24,7 @@ const magic = "VBX1"
 const checksum_size = 4
 const sound_codes = 64
 const ending_code = sound_codes - 1
+const blank_byte: u8 = 0x7e
 const name_end: u8 = 0x3e
 
 // `fitting` is how many of the phrases there was room for.
@@ -48,7 +50,7 @@ pub fn pack(stored: [Entry]) -> List<u8> {
     invariant image.size + checksum_size <= capacity
 
     name_size = if entry.name is some(name) { name.size + 1 } else { 0 }
-    if image.size + name_size + entry.frames.size + 1 + checksum_size > capacity {
+    if image.size + name_size + entry.slots.size + 1 + checksum_size > capacity {
       fail TooLarge { fitting: index }
     }
 
@@ -57,7 +59,7 @@ pub fn pack(stored: [Entry]) -> List<u8> {
       image.push(name_end)
     }
 
-    image.extend(entry.frames.map(frame_byte))
+    image.extend(entry.slots.map(slot_byte))
     image.push(ending_byte(entry.ending))
   }
 
@@ -65,10 +67,10 @@ pub fn pack(stored: [Entry]) -> List<u8> {
   image
 }
 
-// A phrase takes a byte for each frame and one for its ending. A name takes its length and one
-// more.
+// A phrase takes a byte for each frame or blank, and one for its ending. A name takes its length
+// and one more.
 spec fn cost(entry: Entry) -> Int {
-  entry.frames.size + 1 + if entry.name is some(name) { name.size + 1 } else { 0 }
+  entry.slots.size + 1 + if entry.name is some(name) { name.size + 1 } else { 0 }
 }
 
 pub fn unpack(image: [u8]) -> List<Entry> {
@@ -112,22 +114,27 @@ fn read_entries(bytes: [u8]) -> List<Entry>? {
 // Reads all of a phrase that comes before its ending.
 fn read_entry(bytes: [u8], ending: Ending) -> Entry? {
   (label, some(rest)) = bytes.cut(name_end)
-    else return Entry { name: none, frames: try read_frames(bytes), ending }
+    else return Entry { name: none, slots: try read_slots(bytes), ending }
   name = try Name.of(try label.utf8())
-  Entry { name, frames: try read_frames(rest), ending }
+  Entry { name, slots: try read_slots(rest), ending }
 }
 
-fn read_frames(bytes: [u8]) -> List<Frame>? {
-  var frames = List<Frame>()
-  for byte in bytes { frames.push(try frame_from(byte)) }
-  if phrases.starts_with_syllable(frames) { frames } else { none }
+fn read_slots(bytes: [u8]) -> List<Slot>? {
+  var slots = List<Slot>()
+  for byte in bytes { slots.push(try slot_from(byte)) }
+  if entries.has_whole_syllables(slots) { slots } else { none }
 }
 
-fn frame_byte(frame: Frame) -> u8 {
-  claim frame_from(result) == frame and ending_from(result) is none
+fn slot_byte(slot: Slot) -> u8 {
+  claim slot_from(result) == slot and ending_from(result) is none and result != name_end
 
+  :frame(frame) = slot else return blank_byte
   start = if frame.start is some(stress) { Int(stress) + 1 } else { 0 }
   u8(start * sound_codes + Int(frame.sound))
+}
+
+fn slot_from(byte: u8) -> Slot? {
+  if byte == blank_byte { :blank } else { :frame(try frame_from(byte)) }
 }
 
 fn frame_from(byte: u8) -> Frame? {
@@ -164,8 +171,8 @@ spec fn bytes_of(stored: [Entry]) -> [u8] {
 }
 
 spec fn body_of(entry: Entry) -> [u8] {
-  name = entry.name else return entry.frames.map(frame_byte)
-  name.bytes + [name_end] + entry.frames.map(frame_byte)
+  name = entry.name else return entry.slots.map(slot_byte)
+  name.bytes + [name_end] + entry.slots.map(slot_byte)
 }
 
 spec fn is_sealed(image: [u8]) -> Bool {

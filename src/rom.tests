@@ -20,6 +20,17 @@ test "a name is kept in ASCII, before its phrase" {
     == with_checksum(concat(["VBX1", "ma_2", [0x3e, 0x80 + 21, 6, 0x7f]]))
 }
 
+test "a blank takes one byte, and a phrase can be nothing else" {
+  stored = notation.parse("_ m, _ _!\na: _")
+  expect pack(stored) == with_checksum(concat([
+    "VBX1",
+    [0x7e, 0x40 + 21, 0x40, 0x7e, 0x7e, 0xbf],
+    "a",
+    [0x3e, 0x7e, 0x3f],
+  ]))
+  expect unpack(pack(stored)) == stored
+}
+
 // ROMs that are already in toys depend on this order.
 test "the sounds keep their codes" {
   expect Sound.all.map(sound => sound.name).join(" ")
@@ -27,15 +38,12 @@ test "the sounds keep their codes" {
       + "hh f v th dh s z sh zh p b t d k g ch jh"
 }
 
-test "unpacking undoes packing" (generated: List<(Spelling?, Sample)>) {
+test "unpacking undoes packing" (generated: List<(Spelling?, Sample, List<Bool>)>) {
   var packed = List<Entry>()
-  for (spelling, sample) in generated.first_items(200) {
+  for (spelling, sample, marks) in generated.first_items(200) {
     name = spelling?.name()
     is_taken = packed.any(entry => entry.name == name)
-    packed.push(Entry {
-      ..Entry.unnamed(sample.phrase()),
-      name: if is_taken { none } else { name },
-    })
+    packed.push(Entry { ..sample.entry(marks), name: if is_taken { none } else { name } })
   }
 
   // So many long names may not fit.
@@ -57,7 +65,7 @@ test "a name counts toward the ROM's size" {
 }
 
 test "a ROM with any bit flipped, or cut short anywhere, is refused" {
-  image = pack(notation.parse("'m-aa m-iy?\ngo: ^g-ow!"))
+  image = pack(notation.parse("'m-aa m-iy?\ngo: ^g-ow _!"))
   for at in 0..image.size {
     expect unpack(image[..at]) fails Damaged.not_a_rom | Damaged.checksum
     for bit in 0..8 {
@@ -76,6 +84,11 @@ test "a right checksum doesn't excuse impossible frames" {
   // An unknown sound, an unknown ending, no ending, no frames, and no start to the first syllable.
   frames: List<u8> = each([0x40 + 41, 0x3f], [0x41, 0xff], [0x41], [0x3f], [0x01, 0x3f])
   expect unpack(with_checksum(concat(["VBX1", frames]))) fails Damaged.bad_frame
+}
+
+test "a right checksum doesn't excuse a blank within a syllable, or a stressed one" {
+  slots: List<u8> = each([0x41, 0x7e, 0x01], [0x7e, 0x01], [0xbe], [0xfe])
+  expect unpack(with_checksum(concat(["VBX1", slots, [0x3f]]))) fails Damaged.bad_frame
 }
 
 fn named(name: [u8]) -> List<u8> { concat([name, [0x3e, 0x41, 0x3f]]) }

@@ -1,5 +1,5 @@
 // Builds phrases from text and from generated values, for the tests of other modules.
-import ./entries { Name }
+import ./entries { Entry, Name, Slot }
 import ./notation
 import ./phrases { Ending, Frame, Phrase, Stress }
 import ./sounds { Sound }
@@ -12,9 +12,32 @@ pub fn Sample.phrase(self) -> Phrase {
   Phrase { frames: [Frame { sound: @first, start: @stress }] + @rest, ending: @ending }
 }
 
-pub fn phrase_in(line: Str) -> Phrase { notation.parse_entry(line).phrase() }
+// The same phrase, with a blank before each frame that's marked and starts a syllable. One more
+// mark puts a blank at the end.
+pub fn Sample.entry(self, marks: [Bool]) -> Entry {
+  var slots = List<Slot>()
+  frames = @phrase().frames
+  for index, frame in frames {
+    if marks.get(index) == true and frame.start is not none { slots.push(:blank) }
+    slots.push(:frame(frame))
+  }
 
-pub fn phrases_in(text: Str) -> List<Phrase> { notation.parse(text).map(entry => entry.phrase()) }
+  if marks.get(frames.size) == true { slots.push(:blank) }
+  Entry { name: none, slots, ending: @ending }
+}
+
+pub fn phrase_in(line: Str) -> Phrase { phrase_of(notation.parse_entry(line)) }
+
+pub fn phrases_in(text: Str) -> List<Phrase> { notation.parse(text).map(phrase_of) }
+
+fn phrase_of(entry: Entry) -> Phrase {
+  frames = entry.slots.map(slot => {
+    :frame(frame) = slot else panic("this phrase has no blanks")
+    frame
+  })
+
+  Phrase { frames, ending: entry.ending }
+}
 
 // Generated text is seldom a name, so this makes one from any bytes.
 pub data Spelling { first: u8, rest: List<u8> }

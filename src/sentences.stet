@@ -1,4 +1,5 @@
-// A sentence as it's asked for on the command line, such as `hello+4`, before a ROM is looked at.
+// A sentence as it's asked for on the command line, such as `score:forty+two`, before a ROM is
+// looked at.
 import ./entries { Name }
 
 // A phrase's number is kept as it was written, since one of any length can be asked for.
@@ -7,16 +8,23 @@ pub type Piece = numbered(Text) | named(Name)
 // Pieces that are said one after the other, with no pause added.
 pub type Part = List<Piece> where it.size > 0
 
-pub data Sentence { said: Part }
+// Each of the `fillers` goes in the next blank of what's `said`.
+pub data Sentence { said: Part, fillers: List<Part> }
 
 pub Sentence is Shown {
-  fn text(self) -> Text { write_part(@said) }
+  fn text(self) -> Text {
+    ([@said] + @fillers).map(pieces => write_part(pieces)).join(":")
+  }
 }
 
 pub Sentence is FromText {
-  misfit = "must be phrases' numbers or names, joined by +"
+  misfit = "must be phrases' numbers or names, joined by + or :"
 
-  fn read(text: Str) -> Sentence? { Sentence { said: try read_part(text) } }
+  fn read(text: Str) -> Sentence? {
+    var parts = List<Part>()
+    for written in text.split(':') { parts.push(try read_part(written)) }
+    Sentence { said: parts[0], fillers: parts[1..] }
+  }
 }
 
 fn read_part(text: Str) -> Part? {

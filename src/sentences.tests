@@ -1,10 +1,12 @@
-test "a sentence is pieces joined by +" {
-  expect Sentence.read("hello+04+n")
-    == Sentence { said: [:named("hello"), :numbered("04"), :named("n")] }
+test "a sentence is parts separated by colons, and a part is pieces joined by +" {
+  expect Sentence.read("hello+04:n:a+b") == Sentence {
+    said: [:named("hello"), :numbered("04")],
+    fillers: [[:named("n")], [:named("a"), :named("b")]],
+  }
 }
 
 test "a sentence prints as it was written" {
-  text = each("1", "0", "99999999999999999999", "ma_2+4+sixteen_letters_")
+  text = each("1", "0", "99999999999999999999", "ma_2+4+sixteen_letters_", "a:b+1:2")
   expect Sentence.read(text)?.text() == text
 }
 
@@ -15,4 +17,6 @@ test "anything else isn't a sentence" {
   ] {
     expect Sentence.read(text) is none
   }
+
+  expect Sentence.read(each(":", ":1", "1:", "1::2", "1:+2", "1+:2", "1:-2")) is none
 }

@@ -2,15 +2,15 @@
 //
 // The result is one ordinary Phrase. The toy is given nothing else, so it can't treat a join any
 // differently from the rest.
-import ./entries { Entry }
+import ./entries { Entry, Slot }
 import ./phrases { Frame, Phrase }
 import ./sentences { Piece, Sentence }
 
 // The most that one packed phrase can have.
 const max_frames = 4087
 
-// A stored phrase's position in the ROM, and a frame's position in that phrase. There's one for
-// each frame of each sentence, so they're kept small.
+// A stored phrase's position in the ROM, and a frame's position in that phrase, where a blank
+// counts as a frame. There's one for each frame of each sentence, so they're kept small.
 pub data Origin { phrase: u16, index: u16 }
 
 // `origins` says where each of the phrase's frames comes from.
@@ -19,6 +19,8 @@ pub data Utterance { phrase: Phrase, origins: List<Origin> }
 pub type Unspeakable =
   | unknown_number(digits: Text, phrase_count: Int)
   | unknown_name(Text)
+  | blank_in_filler
+  | wrong_filler_count(blanks: Int, fillers: Int)
   | too_long(frames: Int)
 
 pub Unspeakable is Shown {
@@ -26,13 +28,19 @@ pub Unspeakable is Shown {
     match self {
       :unknown_number(digits, count) => "there's no phrase {digits}, as the ROM has {count}"
       :unknown_name(name) => "there's no phrase called \"{name}\""
+      :blank_in_filler => "a part that fills a blank can't have a blank of its own"
+      :wrong_filler_count(blanks, fillers) => {
+        "a sentence has {blanks.with_noun("blank", "blanks")}, but {fillers.with_noun("part", "parts")} after a colon"
+      }
       :too_long(frames) => "a sentence has {frames} sounds and pauses, and the most is {max_frames}"
     }
   }
 }
 
 pub fn Utterance.new(stored: [Entry], sentence: Sentence) -> Utterance {
-  assemble(stored, sentence.said.map(piece => look_up(stored, piece)))
+  said = sentence.said.map(piece => look_up(stored, piece))
+  fillers = sentence.fillers.map(pieces => pieces.map(piece => look_up(stored, piece)))
+  assemble(stored, said, fillers)
 }
 
 // Returns the position in the ROM of the phrase that a piece stands for.
@@ -50,20 +58,48 @@ fn look_up(stored: [Entry], piece: Piece) -> Size {
   }
 }
 
-fn assemble(stored: [Entry], said: [Size]) -> Utterance {
-  // This comes first, since a short argument can ask for a great many frames.
-  size = said.sum(phrase => stored[phrase].frames.size)
+fn assemble(stored: [Entry], said: [Size], fillers: [List<Size>]) -> Utterance {
+  if fillers.any(filler => blanks_in(stored, filler) > 0) { fail Unspeakable.blank_in_filler }
+  blanks = blanks_in(stored, said)
+  if blanks != fillers.size { fail Unspeakable.wrong_filler_count(blanks, fillers.size) }
+
+  // This comes before anything is built, since a short argument can ask for a great many frames.
+  size = slots_in(stored, said) - blanks + fillers.sum(filler => slots_in(stored, filler))
   if size > max_frames { fail Unspeakable.too_long(size) }
 
-  origins = places(stored, said)
-  frames = origins.map(origin => stored[origin.phrase].frames[origin.index])
+  var origins = List<Origin>(), filled = 0
+  for place in places(stored, said) {
+    if slot_at(stored, place) == :blank {
+      origins.append(places(stored, fillers[filled]))
+      filled += 1
+    } else {
+      origins.push(place)
+    }
+  }
+
+  frames = origins.map(origin => frame_at(stored, origin))
   Utterance { phrase: Phrase { frames, ending: stored[said[said.size - 1]].ending }, origins }
+}
+
+fn blanks_in(stored: [Entry], chosen: [Size]) -> Int {
+  chosen.sum(phrase => stored[phrase].slots.count(slot => slot == :blank))
+}
+
+fn slots_in(stored: [Entry], chosen: [Size]) -> Int {
+  chosen.sum(phrase => stored[phrase].slots.size)
+}
+
+fn slot_at(stored: [Entry], place: Origin) -> Slot { stored[place.phrase].slots[place.index] }
+
+fn frame_at(stored: [Entry], place: Origin) -> Frame {
+  :frame(frame) = slot_at(stored, place) else panic("every blank has been filled")
+  frame
 }
 
 // Every place in these phrases, in order.
 fn places(stored: [Entry], chosen: [Size]) -> List<Origin> {
   chosen.flat_map(phrase => {
-    List.filled_by(stored[phrase].frames.size, index => Origin {
+    List.filled_by(stored[phrase].slots.size, index => Origin {
       phrase: u16(phrase),
       index: u16(index),
     })

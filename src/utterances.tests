@@ -35,3 +35,29 @@ test "a sentence can be as long as a packed phrase, and no longer" {
   expect utter(text, "1+2+1").phrase.frames.size == 4087
   expect utter(text, "1+3+1") fails :too_long(4088)
 }
+
+const forms = "hi: hh-ay, _!\nboth: _ n _?\nonly: _\nma: 'm-aa,?\nb: ^b-iy"
+
+test "each later part fills the next blank, and its ending is dropped" {
+  expect written(forms, "hi:ma") == "hh-ay, 'm-aa,!"
+  expect written(forms, "both:b:ma+b") == "^b-iy n 'm-aa, ^b-iy?"
+  expect written(forms, "hi+both+only:b:ma:b+b:ma") == "hh-ay, ^b-iy 'm-aa, n ^b-iy ^b-iy 'm-aa,."
+}
+
+test "a blank counts as a frame in its stored phrase" {
+  expect origins_in(forms, "both:b:ma") == "4.0 4.1 1.1 3.0 3.1 3.2"
+}
+
+test "there has to be one part for each blank, with no blank of its own" {
+  expect utter(forms, "hi") fails :wrong_filler_count(1, 0)
+  expect utter(forms, "hi+both:b:b") fails :wrong_filler_count(3, 2)
+  expect utter(forms, "b:b") fails :wrong_filler_count(0, 1)
+  expect utter(forms, each("hi:only", "hi:only:b", "both:b:b+hi")) fails :blank_in_filler
+  expect utter(forms, "hi:bob") fails :unknown_name("bob")
+}
+
+test "what fills a blank counts toward a sentence's length, and the blank doesn't" {
+  text = "aa ".repeat(2043) + "\n_ m _\n_ m, _"
+  expect utter(text, "2:1:1").phrase.frames.size == 4087
+  expect utter(text, "3:1:1") fails :too_long(4088)
+}
