@@ -351,3 +351,91 @@ test "if either file can't be synced, say replaces neither" with scenarios {
     expect outputs() == before
   })
 }
+
+const scores = """
+  # Scores: a small set
+  score: y-uw 's-k-ao-r-d _ 'p-oy-n-t-s!
+  sum: 'w-ah-t ih-z _ p-l-ah-s _?
+  hello: hh-ax 'l-ow, _!
+  'b-aa-b.
+  two: 't-uw
+  five: 'f-ay-v?
+  forty: 'f-ao-r t-iy
+  hundred: 'hh-ah-n d-r-ih-d
+  thousand: 'th-aw z-ax-n-d
+  ma_2: ^m-aa!  # note: a shout
+  """
+
+// The machine starts with those phrases packed in toy.rom.
+fn with_scores(scene: fn()) {
+  with_tool(() => {
+    write_file("toy.txt", scores)
+    expect run_command("pack toy.txt --out toy.rom")
+      == CommandResult { stdout: "10 phrases in 129 of 4096 bytes\n" }
+    scene()
+  })
+}
+
+test "list shows names and blanks, and its output packs to the same ROM" with scenarios {
+  with_scores(() => {
+    listed = run_command("list toy.rom").stdout
+    expect listed.lines() == [
+      "score: y-uw 's-k-ao-r-d _ 'p-oy-n-t-s!  # 1",
+      "sum: 'w-ah-t ih-z _ p-l-ah-s _?  # 2",
+      "hello: hh-ax 'l-ow, _!  # 3",
+      "'b-aa-b.  # 4",
+      "two: 't-uw.  # 5",
+      "five: 'f-ay-v?  # 6",
+      "forty: 'f-ao-r t-iy.  # 7",
+      "hundred: 'hh-ah-n d-r-ih-d.  # 8",
+      "thousand: 'th-aw z-ax-n-d.  # 9",
+      "ma_2: ^m-aa!  # 10",
+    ]
+
+    write_file("listed.txt", listed)
+    expect run_command("pack listed.txt -o again.rom").exit_code == 0
+    expect scenarios.read_file_bytes("again.rom") == scenarios.read_file_bytes("toy.rom")
+  })
+}
+
+test "list fills blanks with phrases and numbers" with scenarios {
+  with_scores(() => {
+    asked = "score:forty+two sum:n=2:n=205 hello:4 hello+score:4:n=42005 ma_2+five n=500040"
+    expect run_command("list toy.rom {asked}").stdout.lines() == [
+      "y-uw 's-k-ao-r-d 'f-ao-r t-iy 't-uw 'p-oy-n-t-s!",
+      "'w-ah-t ih-z 't-uw p-l-ah-s 't-uw 'hh-ah-n d-r-ih-d 'f-ay-v?",
+      "hh-ax 'l-ow, 'b-aa-b!",
+      "hh-ax 'l-ow, 'b-aa-b y-uw 's-k-ao-r-d 'f-ao-r t-iy 't-uw 'th-aw z-ax-n-d 'f-ay-v 'p-oy-n-t-s!",
+      "^m-aa 'f-ay-v?",
+      "'f-ay-v 'hh-ah-n d-r-ih-d 'th-aw z-ax-n-d 'f-ao-r t-iy.",
+    ]
+  })
+}
+
+test "a sentence is spoken as one phrase, with one rest" with scenarios {
+  with_scores(() => {
+    expect run_say("ma_2+4 --jaw-travel 400")
+      == CommandResult { stdout: "13800 samples, 1380 ms\n" }
+    expect run_say("score:n=42 two --interrupt hello:ma_2@800")
+      == CommandResult { stdout: "29300 samples, 2930 ms\n" }
+  })
+}
+
+test "a sentence that can't be put together is refused, and nothing is written" with scenarios {
+  (sentence, message) = each(
+    ("score:n=62", `there's no phrase called "sixty"`),
+    ("sum:two", "a sentence has 2 blanks, but 1 part after a colon"),
+    ("1", "a sentence has 1 blank, but 0 parts after a colon"),
+    ("two:two", "a sentence has 0 blanks, but 1 part after a colon"),
+    ("score:hello:4", "a part that fills a blank can't have a blank of its own"),
+    ("two" + "+two".repeat(2043), "a sentence has 4088 sounds and pauses, and the most is 4087"),
+  )
+
+  with_scores(() => {
+    expect run_command("list toy.rom two {sentence}") == refusal(message)
+    expect run_say("two {sentence}") == refusal(message)
+    expect run_say("two --interrupt {sentence}@0 --interrupt two@0") == refusal(message)
+    expect run_say("{sentence} n=1000000").exit_code == 2
+    expect outputs() == (none, none)
+  })
+}

@@ -1,6 +1,7 @@
 // A sentence as it's asked for on the command line, such as `score:forty+two`, before a ROM is
 // looked at.
 import ./entries { Name }
+import ./numbers { Number }
 
 // A phrase's number is kept as it was written, since one of any length can be asked for.
 pub type Piece = numbered(Text) | named(Name)
@@ -18,7 +19,7 @@ pub Sentence is Shown {
 }
 
 pub Sentence is FromText {
-  misfit = "must be phrases' numbers or names, joined by + or :"
+  misfit = "must be phrases' numbers, their names or n=0 to n=999999, joined by + or :"
 
   fn read(text: Str) -> Sentence? {
     var parts = List<Part>()
@@ -29,8 +30,20 @@ pub Sentence is FromText {
 
 fn read_part(text: Str) -> Part? {
   var pieces = List<Piece>()
-  for piece in text.split('+') { pieces.push(try read_piece(piece)) }
+  for piece in text.split('+') {
+    if piece.strip_prefix("n=") is some(digits) {
+      pieces.append(number_pieces(try Number.of(try digits.parse_digits(10))))
+    } else {
+      pieces.push(try read_piece(piece))
+    }
+  }
+
   Part.of(pieces)
+}
+
+// `n=` stands for the phrases that are named after a number's words.
+fn number_pieces(number: Number) -> List<Piece> {
+  numbers.words_for(number).map(word => Piece.named(word.name))
 }
 
 fn read_piece(text: Str) -> Piece? {

@@ -20,3 +20,17 @@ test "anything else isn't a sentence" {
 
   expect Sentence.read(each(":", ":1", "1:", "1::2", "1:+2", "1+:2", "1:-2")) is none
 }
+
+test "n= stands for its words, joined by +" {
+  expect Sentence.read("n=1205")?.text() == "one+thousand+two+hundred+five"
+  expect Sentence.read("n+n=0:n=0000000000000000000000021+2")?.text() == "n+zero:twenty+one+2"
+}
+
+test "n= takes only the digits of 0 to 999999" {
+  for digits in [
+    "", "-0", "-1", "+1", "1000000", "18446744073709551617", "1.0", "1,000", "1_0", " 1", "two",
+    "n=1", "٣",
+  ] {
+    expect Sentence.read("n={digits}") is none
+  }
+}
