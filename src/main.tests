@@ -1,12 +1,14 @@
 // These tests run the real main on a simulated machine.
 import server/scenarios { CommandResult, check_all_or_nothing, read_file, run_command, write_file }
 import ./glide { Glider }
+import ./numbers
 import ./phrases { Phrase }
 import ./samples { phrases_in }
 import ./sequencer { Note }
 import ./voice { Voice }
 
 const robot: [u8] = embed "../examples/robot.txt"
+const number_words: [u8] = embed "../examples/numbers.txt"
 
 // The machine starts with the two phrases of toy.txt packed in toy.rom.
 fn with_tool(scene: fn()) {
@@ -46,6 +48,15 @@ test "a hundred real phrases fit, and their listing packs to the same ROM" with 
     write_file("listed.txt", run_command("list a.rom").stdout)
     expect run_command("pack listed.txt -o b.rom").exit_code == 0
     expect scenarios.read_file_bytes("a.rom") == scenarios.read_file_bytes("b.rom")
+  })
+}
+
+test "the second example has every number word, and fits in one ROM with the first" with scenarios {
+  with_tool(() => {
+    write_file("both.txt", concat([robot, number_words]))
+    expect run_command("pack both.txt -o toy.rom").stdout == "135 phrases in 2044 of 4096 bytes\n"
+    expect run_command("list toy.rom {numbers.Word.all.map(word => word.name).join("+")}").exit_code
+      == 0
   })
 }
 

@@ -6,11 +6,28 @@ set -eu
 test "$(wc -c < robot.rom)" -le 4096
 test "$("$PROGRAM" list robot.rom | wc -l)" -eq 100
 
+# This checksum is from the program as it was before names and blanks.
+"$PROGRAM" say robot.rom 1 2 3 --interrupt 4@900 --audio old.wav --jaw old.csv
+test "$(cat robot.rom old.wav old.csv | cksum)" = "3218777221 167238"
+
 # One phrase that fills the ROM, with the slowest motor.
 { yes '^m-aa' | head -n 2043 | tr '\n' ' '; echo m; } > long.txt
 test "$("$PROGRAM" pack long.txt --out long.rom)" = "1 phrase in 4096 of 4096 bytes"
 "$PROGRAM" say long.rom 1 --jaw-travel 2000 --jaw-lag 500 --audio long.wav --jaw long.csv
 test "$(wc -c < long.wav)" -eq $((44 + 100 * ($(wc -l < long.csv) - 1)))
+
+# A sentence of that length is just the same.
+printf '^m-aa\nthen_m: _ m' > parts.txt
+"$PROGRAM" pack parts.txt --out parts.rom
+sentence="then_m:$(yes 1 | head -n 2043 | paste -s -d +)"
+"$PROGRAM" say parts.rom "$sentence" --jaw-travel 2000 --jaw-lag 500 --audio parts.wav --jaw /dev/null
+cmp long.wav parts.wav
+
+# The longest phrase, as many times as an argument has room for.
+code=0
+"$PROGRAM" list long.rom "$(yes 1 | head -n 65000 | paste -s -d +)" 2> error || code=$?
+test "$code" -eq 1
+grep -q 'the most is 4087' error
 
 # Either output can be thrown away, and the other is the same.
 "$PROGRAM" say robot.rom 1 --audio both.wav --jaw both.csv
