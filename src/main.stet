@@ -104,9 +104,12 @@ fn list(rom_file: Path, asked: [Sentence]) {
     return
   }
 
-  // Nothing is printed unless every sentence can be put together.
-  spoken = asked.map(sentence => Utterance(stored, sentence).phrase)
-  for phrase in spoken { Console.print(notation.write(Entry.unnamed(phrase))) }
+  // Nothing is printed unless every sentence can be put together. That's quick, so it's done twice
+  // rather than keep them all.
+  for sentence in asked { _ = Utterance(stored, sentence) }
+  for sentence in asked {
+    Console.print(notation.write(Entry.unnamed(Utterance(stored, sentence).phrase)))
+  }
 }
 
 fn say(rom_file: Path, playlist: [Sentence], options: SayOptions) {

@@ -41,13 +41,13 @@ BadLine is Shown {
 
 // Skips blank lines and comments. A line ends with LF, CR LF or CR.
 pub fn parse(text: Str) -> List<Entry> {
-  var parsed = List<Entry>()
+  var parsed = List<Entry>(), names = Set<Text>()
   with_line_feeds = text.trim_prefix("\u{feff}").replace("\r\n", "\n").replace("\r", "\n")
   for index, line in with_line_feeds.lines() {
     (written, _) = line.cut('#')
     if written.is_blank() { continue }
     entry = parse_entry(written) catch problem { fail BadLine { number: index + 1, problem } }
-    if entry.name is some(name) and entries.find_named(parsed, name) is not none {
+    if entry.name is some(name) and not names.add(name) {
       fail BadLine { number: index + 1, problem: :repeated_name(name) }
     }
 

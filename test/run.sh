@@ -29,6 +29,13 @@ code=0
 test "$code" -eq 1
 grep -q 'the most is 4087' error
 
+# Far too many names are refused promptly.
+seq 300000 | sed 's/.*/a&: aa/' > many.txt
+code=0
+timeout 30 "$PROGRAM" pack many.txt --out many.rom 2> error || code=$?
+test "$code" -eq 1
+grep -q 'only the first 599 of' error
+
 # Either output can be thrown away, and the other is the same.
 "$PROGRAM" say robot.rom 1 --audio both.wav --jaw both.csv
 "$PROGRAM" say robot.rom 1 --audio /dev/null --jaw only.csv
