@@ -31,6 +31,11 @@ pub fn find_named(stored: [Entry], name: Str) -> Size? {
 }
 
 pub fn has_repeated_name(stored: [Entry]) -> Bool {
+  claim result == any later in 0..stored.size {
+    stored[later].name is not none
+      and any earlier in 0..later { stored[earlier].name == stored[later].name }
+  }
+
   for index, entry in stored {
     if entry.name is some(name) and find_named(stored[..index], name) is not none { return true }
   }

@@ -97,15 +97,38 @@ pub fn unpack(image: [u8]) -> List<Entry> {
 
 fn read_entries(bytes: [u8]) -> List<Entry>? {
   claim if result is some(found) { bytes_of(found) == bytes }
+  claim every stored: List<Entry> {
+    if bytes_of(stored) == bytes { result == stored }
+  }
 
   var read = List<Entry>(), start = 0
   for at, byte in bytes {
     invariant 0 <= start <= at and bytes_of(read) == bytes[..start]
+    invariant has_no_ending(bytes[start..at])
+    invariant every stored: List<Entry> {
+      if bytes_of(stored) == bytes { read.size <= stored.size and read == stored[..read.size] }
+    }
 
     if ending_from(byte) is some(ending) {
+      prove every stored: List<Entry> {
+        if bytes_of(stored) == bytes {
+          read.size < stored.size
+            and body_of(stored[read.size]) == bytes[start..at]
+            and stored[read.size].ending == ending
+        }
+      } by {
+        if bytes_of(stored) == bytes { ends_at_first_ending(stored, read.size, start, at) }
+      }
+
       read.push(try read_entry(bytes[start..at], ending))
       start = at + 1
     }
+  }
+
+  prove every stored: List<Entry> {
+    if bytes_of(stored) == bytes { read.size == stored.size and start == bytes.size }
+  } by {
+    if read.size < stored.size { lies_after_earlier_ones(stored, read.size) }
   }
 
   if start == bytes.size { read } else { none }
@@ -113,6 +136,11 @@ fn read_entries(bytes: [u8]) -> List<Entry>? {
 
 // Reads all of a phrase that comes before its ending.
 fn read_entry(bytes: [u8], ending: Ending) -> Entry? {
+  claim if result is some(found) { body_of(found) == bytes and found.ending == ending }
+  claim every entry: Entry {
+    if body_of(entry) == bytes and entry.ending == ending { result == entry }
+  }
+
   (label, some(rest)) = bytes.cut(name_end)
     else return Entry { name: none, slots: try read_slots(bytes), ending }
   name = try Name.of(try label.utf8())
@@ -120,8 +148,23 @@ fn read_entry(bytes: [u8], ending: Ending) -> Entry? {
 }
 
 fn read_slots(bytes: [u8]) -> List<Slot>? {
+  claim if result is some(found) {
+    found.map(slot_byte) == bytes and entries.has_whole_syllables(found)
+  }
+
+  claim every written: List<Slot> {
+    if written.map(slot_byte) == bytes and entries.has_whole_syllables(written) {
+      result == written
+    }
+  }
+
   var slots = List<Slot>()
-  for byte in bytes { slots.push(try slot_from(byte)) }
+  for at, byte in bytes {
+    invariant slots.size == at and every done in 0..at { slot_from(bytes[done]) == slots[done] }
+
+    slots.push(try slot_from(byte))
+  }
+
   if entries.has_whole_syllables(slots) { slots } else { none }
 }
 
@@ -179,4 +222,38 @@ spec fn is_sealed(image: [u8]) -> Bool {
   8 <= image.size <= 4096
     and image.starts_with(magic)
     and image.load_le32(image.size - 4) == crc.crc32(0, image[..image.size - 4])
+}
+
+spec fn has_no_ending(bytes: [u8]) -> Bool {
+  every byte in bytes { ending_from(byte) is none }
+}
+
+proof fn lies_after_earlier_ones(stored: [Entry], index: Int) {
+  require 0 <= index < stored.size
+
+  decreases stored.size
+
+  spec start = bytes_of(stored[..index]).size
+  spec end = start + body_of(stored[index]).size
+  claim end < bytes_of(stored).size
+    and bytes_of(stored)[start..end] == body_of(stored[index])
+    and bytes_of(stored)[end] == ending_byte(stored[index].ending)
+
+  if index < stored.size - 1 { lies_after_earlier_ones(stored[..stored.size - 1], index) }
+}
+
+// No name, frame or blank can be taken for an ending.
+proof fn ends_at_first_ending(stored: [Entry], index: Int, start: Int, end: Int) {
+  require 0 <= index <= stored.size, start == bytes_of(stored[..index]).size
+  require start <= end < bytes_of(stored).size, has_no_ending(bytes_of(stored)[start..end])
+  require ending_from(bytes_of(stored)[end]) is not none
+
+  claim index < stored.size
+    and body_of(stored[index]) == bytes_of(stored)[start..end]
+    and ending_from(bytes_of(stored)[end]) == stored[index].ending
+
+  prove index < stored.size
+
+  lies_after_earlier_ones(stored, index)
+  prove has_no_ending(body_of(stored[index]))
 }
