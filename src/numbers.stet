@@ -37,6 +37,9 @@ pub table Word | value: Int {
 }
 
 pub fn words_for(number: Number) -> List<Word> {
+  // A number is always spoken as that number.
+  claim understood(result) == number
+
   if number == 0 { return [:zero] }
   if number < 1000 { return group_words(number) }
   group_words(number / 1000) + [Word.thousand] + group_words(number % 1000)
@@ -46,6 +49,9 @@ pub fn words_for(number: Number) -> List<Word> {
 fn group_words(group: Int) -> List<Word> {
   require 0 <= group < 1000
 
+  claim not result.has(:thousand)
+  claim if group == 0 { result.is_empty() } else { below_thousand(result) == group }
+
   if group < 100 { return pair_words(group) }
   [word_for(group / 100), Word.hundred] + pair_words(group % 100)
 }
@@ -54,11 +60,38 @@ fn group_words(group: Int) -> List<Word> {
 fn pair_words(pair: Int) -> List<Word> {
   require 0 <= pair < 100
 
+  claim every word in result { word.value < 100 }
+  claim if pair == 0 { result.is_empty() } else { below_hundred(result) == pair }
+
   if pair == 0 { return [] }
   if pair < 20 or pair % 10 == 0 { return [word_for(pair)] }
   [word_for(pair - pair % 10), word_for(pair % 10)]
 }
 
 fn word_for(value: Int) -> Word {
+  claim result.value == value
+
   Word.all.first_where(word => word.value == value) else panic("this number has a word of its own")
+}
+
+// What a listener takes some words to mean. It's none unless they're a number in proper English.
+spec fn understood(words: [Word]) -> Int? {
+  if words == [Word.zero] { return 0 }
+  at = words.find(:thousand) else return below_thousand(words)
+  thousands = try below_thousand(words[..at])
+  1000 * thousands + if at + 1 == words.size { 0 } else { try below_thousand(words[at + 1..]) }
+}
+
+spec fn below_thousand(words: [Word]) -> Int? {
+  if words.get(1) != :hundred { return below_hundred(words) }
+  if not (1 <= words[0].value <= 9) { return none }
+  100 * words[0].value + if words.size == 2 { 0 } else { try below_hundred(words[2..]) }
+}
+
+spec fn below_hundred(words: [Word]) -> Int? {
+  match words {
+    [only] if 1 <= only.value <= 90 => only.value
+    [tens, units] if 20 <= tens.value <= 90 and 1 <= units.value <= 9 => tens.value + units.value
+    else => none
+  }
 }
