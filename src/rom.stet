@@ -104,7 +104,6 @@ fn read_entries(bytes: [u8]) -> List<Entry>? {
   var read = List<Entry>(), start = 0
   for at, byte in bytes {
     invariant 0 <= start <= at and bytes_of(read) == bytes[..start]
-    invariant has_no_ending(bytes[start..at])
     invariant every stored: List<Entry> {
       if bytes_of(stored) == bytes { read.size <= stored.size and read == stored[..read.size] }
     }
