@@ -11,7 +11,15 @@ writes the audio, and the commands for the motor that moves the toy's jaw.
     ./voicebox say robot.rom 2 --interrupt 4@900 --pitch 180 --audio ouch.wav --jaw ouch.csv
 
 The hundred example phrases take 1,580 of the ROM's 4,096 bytes, or 2.8 bytes a syllable. A hundred
-phrases always fit if they average 39 sounds and pauses or fewer.
+phrases always fit if they average 39 sounds, pauses and blanks or fewer, and have no names.
+
+The second example has the thirty number words and five phrases with blanks. With the first, it takes
+2,044 bytes.
+
+    cat examples/robot.txt examples/numbers.txt > both.txt
+    ./voicebox pack both.txt --out both.rom
+    ./voicebox list both.rom score:n=42
+    ./voicebox say both.rom sum:two:n=205 answer:n=207 --audio sum.wav --jaw sum.csv
 
 ## Writing phrases
 Put one phrase on each line. They're numbered from 1, and `#` starts a comment.
@@ -22,6 +30,17 @@ Hyphens join the sounds of a syllable, which has at most one vowel, and spaces s
 `'` before a syllable stresses it, and `^` stresses it more. A comma is a pause. A final `.`, `?` or
 `!` sets the tune.
 
+    score: y-uw 's-k-ao-r-d _ 'p-oy-n-t-s!  # You scored _ points!
+
+A line may begin with a name and, straight after it, a colon. A name is 1 to 16 of `a-z`, `0-9` and
+`_`, beginning with a letter, and no two phrases can share one. It costs its length plus one byte.
+Named phrases still have numbers.
+
+`_` in place of a syllable is a blank, and costs one byte. It can't have a stress mark or a hyphen. A
+phrase may have blanks and no sounds.
+
+`list ROM` prints the phrases in this form, and its output packs to the same ROM.
+
 The sounds have their ARPAbet names:
 
 | Kind | Sounds |
@@ -30,13 +49,33 @@ The sounds have their ARPAbet names:
 | Lip-closing | `p` `b` `m` |
 | Others | `t` `d` `k` `g` `f` `v` `s` `z` `n` `l` `r` `w` `y`, `hh` hat, `ng` sing, `th` thin, `dh` this, `sh` she, `zh` measure, `ch` chip, `jh` judge |
 
+## Sentences
+| Write | For |
+|-|-|
+| `4`, `forty` | A phrase, by its number or its name |
+| `forty+two` | Pieces joined into a part, with no pause added |
+| `score:forty+two` | The first part, with each later part in its next blank |
+| `n=1205` | `one+thousand+two+hundred+five`, for any number from 0 to 999999 |
+
+A sentence is spoken as one phrase, with one tune and one rest, and an interruption drops all that's
+left of it. It has the ending of the first part's last phrase. Stresses and commas stay.
+
+`n=` uses the phrases named `zero` to `nineteen`, `twenty` to `ninety`, `hundred` and `thousand`. Only
+the words that it uses have to be in the ROM.
+
+`list ROM SENTENCE...` prints each sentence written out on a line.
+
+A sentence that isn't of this form exits with 2. One exits with 1 if the ROM lacks a phrase or word,
+if there isn't exactly one later part for each blank, if a later part has a blank, or if it has over
+4,087 sounds and pauses. Either way, nothing is written or printed but the error.
+
 ## Speaking
-`say` speaks the numbered phrases in turn. It exits with 1 if it refuses its input, and with 2 for a
+`say` speaks its sentences in turn. It exits with 1 if it refuses its input, and with 2 for a
 wrong option or a file that it can't read or write, as the other commands do.
 
 | Option | Meaning | Range | Default |
 |-|-|-|-|
-| `--interrupt PHRASE@MS` | Asks for a phrase at that time. It can be repeated | | |
+| `--interrupt SENTENCE@MS` | Asks for a sentence at that time. It can be repeated | | |
 | `--pitch HZ` | The pitch that the tune moves around | 50 to 400 | 110 |
 | `--jaw-travel MS` | The motor's time from shut to wide open | 5 to 2000, by fives | 100 |
 | `--jaw-lag MS` | The motor's delay before it obeys a command | 0 to 500, by fives | 20 |
@@ -48,12 +87,13 @@ The audio is a 16-bit mono WAV file at 10 kHz. The jaw file has a row for every 
 | `ms` | The time in the audio |
 | `command` | The position to send to the motor now, from 0 (shut) to 1000 (wide open) |
 | `position` | Where the jaw is now |
-| `phrase`, `frame`, `sound` | What's being heard, if anything |
+| `phrase`, `frame`, `sound` | What's being heard, if anything: the stored phrase that it comes from, its place there (a blank counts as a frame), and its name |
 
 The ROM's format is at the top of src/rom.stet.
 
 ## What's proved
-These hold for any phrases, playlist, interruptions, motor options and pitch.
+These hold for any phrases, playlist, interruptions, motor options and pitch. To the toy a
+sentence is one phrase, so what's said here about speaking a phrase holds across every join.
 
 - **The jaw is shut in time.** A motor that's fed the jaw file's rounded commands is fully shut from
   the start to the end of every row of a p, b or m, and when the file ends. That takes the motor to
@@ -80,9 +120,17 @@ These hold for any phrases, playlist, interruptions, motor options and pitch.
 - **The audio and the jaw file are in step.** Each row says what's commanded, seen and heard in its
   tick, and the 50 samples at that time are what the voice makes of that same tick's sound. That the
   voice itself adds no delay is only tested.
-- **A ROM gives back exactly the phrases that were packed.** Phrases are refused for their size only
-  if they need more than 4,096 bytes, and no ROM is larger. No bytes can crash the unpacker, and it
-  refuses any with a wrong checksum.
+- **A ROM gives back exactly the phrases that were packed,** with their names and blanks, so long as no
+  name is repeated. Phrases are refused for their size only if they need more than 4,096 bytes, and
+  no ROM is larger. No bytes can crash the unpacker. It refuses any with a wrong checksum or a
+  repeated name, and any that no phrases would be packed as. Which names are allowed is only tested.
+- **A sentence has the sounds, stresses and pauses that writing it on one line would give,** and the
+  ending of its first part's last phrase. Each piece is the phrase with that number or name. It's
+  refused exactly if a phrase is missing, the parts don't match the blanks, or it's too long. Asking
+  for it again gives the same. Passing the pieces on in order, from the command line to the toy, is
+  only tested.
+- **A number's words are proper English for that number.** Which word has which value, and reading
+  `n=` from the command line, are only tested.
 - Sequencing, gliding and rendering a tick don't allocate memory.
 
 The proofs about speaking start from a script and a motor that are already in memory, and stop at the
@@ -93,6 +141,11 @@ says what's in the files.
 ## What's only tested
 - Reading phrases from text, turning the command line into a script and a motor, saving the files,
   and the format's fields in the WAV header.
+- In the built program, random sentences have the same audio and jaw movements as their sounds on one
+  line, with four motors and pitches and with interruptions. Their `phrase` and `frame` columns match
+  a model. It's proved only that the place that's named holds that same sound.
+- `n=` gives the same words as a model does, for every number from 0 to 999999.
+- The first example's ROM, and a performance of it, are the same as before names and blanks.
 - If the disk fills up, `say` leaves both of its old files as they were.
 - The voice adds no delay: in the built program's audio, a sound after a silence and the burst of a p
   each begin on their own row of the jaw file.

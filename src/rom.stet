@@ -1,7 +1,7 @@
 // Packs phrases into the toy's ROM, and reads them back.
 //
 //   4 bytes   "VBX1"
-//   then      each phrase, as its name if it has one, a byte for each frame or blank, and one for its ending
+//   then      each phrase, as any name, a byte for each frame or blank, and a byte for its ending
 //   4 bytes   the CRC-32 of all that came before, low byte first
 //
 // In a frame, the low six bits are the sound's position in `Sound`. The top two are 0 if the frame
