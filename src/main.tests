@@ -104,8 +104,8 @@ test "a long text isn't a ROM, and a ROM isn't text" with scenarios {
 test "whatever junk a readable file holds, it's refused as input" (junk: List<u8>) with scenarios {
   with_tool(() => {
     for padding in [0, 4095, 4096] {
-      // Neither a ROM nor a phrase begins with a q.
-      write_file("junk", concat(["q", junk, " ".repeat(padding)]))
+      // Neither a ROM, a phrase nor a name begins with a Q.
+      write_file("junk", concat(["Q", junk, " ".repeat(padding)]))
       for arguments in ["list junk", "say junk 1 --audio a --jaw j", "pack junk -o out.rom"] {
         expect run_command(arguments).exit_code == 1
       }

@@ -47,6 +47,8 @@ test "a line may begin with a name" {
   expect parse(line).map(write) == ["{name}: 'aa!"]
 }
 
+test "a name needn't begin as a sound does" { expect parse("q:d").map(write) == ["q: d."] }
+
 test "a bad or repeated name is reported with its line" {
   name = each("", "Yes", "yeS", "2a", "_a", "a-b", "a b", "yes ", "é", "seventeen_letters")
   expect parse("ay\n{name}: ay") fails BadLine { number: 2, problem: :bad_name(name) }
