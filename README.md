@@ -123,7 +123,8 @@ sentence is one phrase, so what's said here about speaking a phrase holds across
 - **A ROM gives back exactly the phrases that were packed,** with their names and blanks, so long as no
   name is repeated. Phrases are refused for their size only if they need more than 4,096 bytes, and
   no ROM is larger. No bytes can crash the unpacker. It refuses any with a wrong checksum or a
-  repeated name, and any that no phrases would be packed as. Which names are allowed is only tested.
+  repeated name, and any that no phrases would be packed as. Which names are allowed, and where a
+  blank may stand, are only tested.
 - **A sentence has the sounds, stresses and pauses that writing it on one line would give,** and the
   ending of its first part's last phrase. Each piece is the phrase with that number or name. It's
   refused exactly if a phrase is missing, the parts don't match the blanks, or it's too long. Asking
