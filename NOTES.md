@@ -1,9 +1,11 @@
 # Notes
 
 ## Open questions
-- **Should `n=` refuse a number word that has a blank?** It doesn't. `n=` stands for its words, so a
-  blank in the phrase named `hundred` needs a part to fill it, as any other does. What fills it is
-  then heard in the middle of the number. The alternative is to refuse such a word.
+- **What should `say` do at a volume that would clip?** It refuses, with exit code 1, and names the
+  loudest volume that fits. The ticket allows up to 400, but a 16-bit sample can't hold four times
+  most speech, and rule 7 says that the voice never clips. At the usual pitch, all of the hundred
+  example phrases fit at 155, half at 230, and two at 400. The alternatives are to turn such a
+  performance down until it fits, or to give up rule 7 and flatten its peaks, which distorts it.
 
 ## Rules that must always hold
 1. The jaw is shut from the start to the end of every p, b and m, even around an interruption.
@@ -14,13 +16,15 @@
 5. A hundred phrases fit in 4,096 bytes, and no ROM is ever larger.
 6. The toy says what was written: a ROM gives back the phrases that were packed, with their names
    and blanks, and a damaged one is refused.
-7. The voice never overflows or clips, whatever the sounds and the pitch.
+7. The voice never overflows or clips, whatever the sounds, the pitch and the volume.
 8. The audio and the jaw file have the same length, and each row names what's heard at its time.
 9. A sentence has exactly the audio and jaw movements of the same sounds written on one line, with
    any motor, pitch and interruptions. So the jaw is shut for every p, b and m across a join too.
 10. A number is always spoken as that number, or refused.
 11. A file with no names or blanks packs to the same bytes as it always has, and old ROMs play as
     they always have.
+12. The volume never changes the number of samples, or anything in the jaw file.
+13. Without `--volume`, or at 100, both files are exactly as they were before there was a volume.
 
 ## Other rules
 - The motor is a position servo that moves at a steady speed, and obeys each command after a fixed
@@ -47,6 +51,11 @@
 - A ROM that has a bad or repeated name, or a blank in the middle of a syllable, counts as damaged.
 - A phrase's number and an `n=` may have leading zeros, so `n=007` is `seven`. Any run of digits is a
   phrase's number, so one that's too large exits with 1. A piece that couldn't be a name exits with 2.
+- `n=` refuses a word of its number that has a blank, whether or not a part is given to fill it. If
+  several words are missing or have blanks, the first is named.
+- A sample is its usual value times the volume, divided by 100 and rounded toward zero. A volume is
+  too loud only if that takes a sample that's heard outside -32768 to 32767. With `--audio /dev/null`
+  no audio is made, so no volume is too loud.
 - Every sentence is checked before anything is said or printed, even one that would never be heard.
 - A line of phrases ends with LF, CR LF or CR.
 - A file with no phrases is refused, and so is audio past a WAV file's limit of about 59 hours.
