@@ -61,13 +61,14 @@ A sentence is spoken as one phrase, with one tune and one rest, and an interrupt
 left of it. It has the ending of the first part's last phrase. Stresses and commas stay.
 
 `n=` uses the phrases named `zero` to `nineteen`, `twenty` to `ninety`, `hundred` and `thousand`. Only
-the words that it uses have to be in the ROM.
+the words that it uses have to be in the ROM, and those can't have blanks. A word with a blank can
+still be asked for by its name or its number.
 
 `list ROM SENTENCE...` prints each sentence written out on a line.
 
 A sentence that isn't of this form exits with 2. One exits with 1 if the ROM lacks a phrase or word,
-if there isn't exactly one later part for each blank, if a later part has a blank, or if it has over
-4,087 sounds and pauses. Either way, nothing is written or printed but the error.
+if there isn't exactly one later part for each blank, if a later part or a word of `n=` has a blank,
+or if it has over 4,087 sounds and pauses. Either way, nothing is written or printed but the error.
 
 ## Speaking
 `say` speaks its sentences in turn. It exits with 1 if it refuses its input, and with 2 for a

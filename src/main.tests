@@ -450,3 +450,43 @@ test "a sentence that can't be put together is refused, and nothing is written" 
     expect outputs() == (none, none)
   })
 }
+
+const gapped_hundred = """
+  hi: hh-ax 'l-ow.
+  no: 'n-ow!
+  see: y-uw 's-iy _?
+  one: 'w-ah-n
+  two: 't-uw
+  hundred: 'hh-ah-n _ d-r-ih-d
+  """
+
+// The machine starts with those phrases packed in toy.rom.
+fn with_gapped_hundred(scene: fn()) {
+  with_tool(() => {
+    write_file("toy.txt", gapped_hundred)
+    expect run_command("pack toy.txt --out toy.rom")
+      == CommandResult { stdout: "6 phrases in 64 of 4096 bytes\n" }
+    scene()
+  })
+}
+
+test "n= refuses a word that has a blank, whether or not it's filled" with scenarios {
+  sentence = each("n=102:one", "n=102", "n=100:two", "see:n=200", "see:n=200:one", "see+n=100:1:1")
+  refused = refusal(`n= can't use the word "hundred", as it has a blank`)
+  with_gapped_hundred(() => {
+    expect run_say(sentence) == refused
+    expect run_say("hi --interrupt {sentence}@0") == refused
+
+    // It makes no difference that the same phrases have just been asked for by name.
+    expect run_say("one+hundred:two {sentence}") == refused
+    expect run_command("list toy.rom one+hundred:two {sentence}") == refused
+    expect outputs() == (none, none)
+  })
+}
+
+test "a number word's blank can be filled if it's asked for by name or number" with scenarios {
+  with_gapped_hundred(() => {
+    expect run_command("list toy.rom {each("one+hundred:two", "n=1+6:n=2")} n=2")
+      == CommandResult { stdout: "'w-ah-n 'hh-ah-n 't-uw d-r-ih-d.\n't-uw.\n" }
+  })
+}

@@ -1,10 +1,11 @@
 // A sentence as it's asked for on the command line, such as `score:forty+two`, before a ROM is
 // looked at.
 import ./entries { Name }
-import ./numbers { Number }
+import ./numbers { Number, Word }
 
-// A phrase's number is kept as it was written, since one of any length can be asked for.
-pub type Piece = numbered(Text) | named(Name)
+// A phrase's number is kept as it was written, since one of any length can be asked for. A `word`
+// comes from `n=`, and stands for the phrase with its name, so long as that has no blank.
+pub type Piece = numbered(Text) | named(Name) | word(Word)
 
 // Pieces that are said one after the other, with no pause added.
 pub type Part = List<Piece> where it.size > 0
@@ -43,7 +44,7 @@ fn read_part(text: Str) -> Part? {
 
 // `n=` stands for the phrases that are named after a number's words.
 fn number_pieces(number: Number) -> List<Piece> {
-  numbers.words_for(number).map(word => Piece.named(word.name))
+  numbers.words_for(number).map(word => Piece.word(word))
 }
 
 fn read_piece(text: Str) -> Piece? {
@@ -57,5 +58,6 @@ fn write_piece(piece: Piece) -> Text {
   match piece {
     :numbered(digits) => digits
     :named(name) => name
+    :word(word) => word.name
   }
 }

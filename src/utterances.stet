@@ -3,6 +3,7 @@
 // The result is one ordinary Phrase. The toy is given nothing else, so it can't treat a join any
 // differently from the rest.
 import ./entries { Entry, Slot }
+import ./numbers { Word }
 import ./phrases { Frame, Phrase }
 import ./sentences { Piece, Sentence }
 
@@ -19,6 +20,7 @@ pub data Utterance { phrase: Phrase, origins: List<Origin> }
 pub type Unspeakable =
   | unknown_number(digits: Text, phrase_count: Int)
   | unknown_name(Text)
+  | blank_in_word(Word)
   | blank_in_filler
   | wrong_filler_count(blanks: Int, fillers: Int)
   | too_long(frames: Int)
@@ -28,6 +30,7 @@ pub Unspeakable is Shown {
     match self {
       :unknown_number(digits, count) => "there's no phrase {digits}, as the ROM has {count}"
       :unknown_name(name) => "there's no phrase called \"{name}\""
+      :blank_in_word(word) => "n= can't use the word \"{word.name}\", as it has a blank"
       :blank_in_filler => "a part that fills a blank can't have a blank of its own"
       :wrong_filler_count(blanks, fillers) => {
         "a sentence has {blanks.with_noun("blank", "blanks")}, but {fillers.with_noun("part", "parts")} after a colon"
@@ -46,10 +49,15 @@ pub fn Utterance.new(stored: [Entry], sentence: Sentence) -> Utterance {
 // Returns the position in the ROM of the phrase that a piece stands for.
 fn look_up(stored: [Entry], piece: Piece) -> Size {
   claim if fails {
-    every at in 0..stored.size { not stands_for(stored, piece, at) }
+    (every at in 0..stored.size { not stands_for(stored, piece, at) })
+      or (piece is :word(_)
+        and any at, entry in stored { stands_for(stored, piece, at) and entry.slots.has(:blank) })
   }
 
   claim if succeeds { stands_for(stored, piece, result) }
+
+  // Nothing can be put in the middle of a number.
+  claim if succeeds and piece is :word(_) { blank_count(stored[result].slots) == 0 }
 
   match piece {
     :numbered(digits) => {
@@ -61,6 +69,11 @@ fn look_up(stored: [Entry], piece: Piece) -> Size {
       fail Unspeakable.unknown_number(digits, stored.size)
     }
     :named(name) => entries.find_named(stored, name) else fail Unspeakable.unknown_name(name)
+    :word(word) => {
+      at = entries.find_named(stored, word.name) else fail Unspeakable.unknown_name(word.name)
+      if stored[at].slots.has(:blank) { fail Unspeakable.blank_in_word(word) }
+      at
+    }
   }
 }
 
@@ -147,6 +160,7 @@ spec fn stands_for(stored: [Entry], piece: Piece, at: Int) -> Bool {
   match piece {
     :numbered(digits) => digits.parse_digits(10) is some(number) and number == at + 1
     :named(name) => entry.name == name
+    :word(word) => entry.name is some(name) and name == word.name
   }
 }
 

@@ -61,3 +61,21 @@ test "what fills a blank counts toward a sentence's length, and the blank doesn'
   expect utter(text, "2:1:1").phrase.frames.size == 4087
   expect utter(text, "3:1:1") fails :too_long(4088)
 }
+
+test "n= refuses whichever of its own words has a blank, and no other" {
+  names = ["one", "two", "twenty", "hundred", "thousand"]
+  gapped = each(names)
+  text = names.map(name => if name == gapped { "{name}: aa _" } else { "{name}: aa" }).join("\n")
+  for (number, words) in [
+    (1, "one"),
+    (22, "twenty+two"),
+    (200, "two+hundred"),
+    (1120, "one+thousand+one+hundred+twenty"),
+  ] {
+    if words.split('+').has(gapped) {
+      expect utter(text, "n={number}") fails :blank_in_word(word) and word.name == gapped
+    } else {
+      expect utter(text, "n={number}") == utter(text, words)
+    }
+  }
+}
