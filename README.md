@@ -78,6 +78,7 @@ wrong option or a file that it can't read or write, as the other commands do.
 |-|-|-|-|
 | `--interrupt SENTENCE@MS` | Asks for a sentence at that time. It can be repeated | | |
 | `--pitch HZ` | The pitch that the tune moves around | 50 to 400 | 110 |
+| `--volume PERCENT` | Scales each sample, rounding toward zero | 0 to 400 | 100 |
 | `--jaw-travel MS` | The motor's time from shut to wide open | 5 to 2000, by fives | 100 |
 | `--jaw-lag MS` | The motor's delay before it obeys a command | 0 to 500, by fives | 20 |
 

@@ -17,6 +17,7 @@ import ./sounds { tick_ms }
 import ./toy { Motor }
 import ./utterances { Origin, Unspeakable, Utterance }
 import ./voice { tick_samples }
+import ./volume { Volume }
 
 // Gives a talking toy a voice, from a few bytes for each syllable.
 type Command =
@@ -33,6 +34,7 @@ data SayOptions {
   jaw: cli.File,               // the CSV file of jaw movements to write
   interrupt: List<Cue>,        // ask for a sentence at a time, as in 4@900
   pitch: Pitch = 110,          // the voice's pitch
+  volume: Volume = 100,        // the voice's level, which is refused if it would clip
   jaw_travel: TravelMs = 100,  // how long the motor takes from shut to wide open
   jaw_lag: LagMs = 20,         // how long the motor takes to obey a command
 }
@@ -67,6 +69,7 @@ SayOptions is cli.Cli {
   jaw as "--jaw CSV",
   interrupt as "--interrupt SENTENCE@MS",
   pitch as "--pitch HZ",
+  volume as "--volume PERCENT",
   jaw_travel as "--jaw-travel MS",
   jaw_lag as "--jaw-lag MS"
 }
@@ -126,7 +129,11 @@ fn say(rom_file: Path, playlist: [Sentence], options: SayOptions) {
     fail Refused { message: "that would be too long for a WAV file" }
   }
 
-  save_recording(session, spoken.origins, options.pitch, audio_file, jaw_file)
+  save_recording(
+    session, spoken.origins, options.pitch, options.volume, audio_file, jaw_file,
+  ) catch recording.TooLoud(_) {
+    fail Refused { message: "the audio would clip at a volume of {options.volume}" }
+  }
 
   // Two names for a new file only turn out to be the same once it exists. An old file was refused
   // above, so this one was made just now.
@@ -144,6 +151,7 @@ fn save_recording(
   session: Recording,
   origins: [List<Origin>],
   pitch: Pitch,
+  volume: Volume,
   audio_file: Path,
   jaw_file: Path,
 ) {
@@ -154,7 +162,7 @@ fn save_recording(
   }
 
   file_changes.save_by_writer(audio_file, audio => {
-    session.write_audio(pitch, bytes => audio.add(bytes))
+    session.write_audio(pitch, volume, bytes => audio.add(bytes))
     audio.sync()
     save_jaw(session, origins, jaw_file)
   })

@@ -262,6 +262,8 @@ test "say refuses what it can't do, and writes nothing" with scenarios {
       "--interrupt -1@0",
       "--pitch 49",
       "--pitch 401",
+      "--volume -1",
+      "--volume 401",
       "--jaw-travel 0",
       "--jaw-travel 2005",
       "--jaw-lag 12",
@@ -488,5 +490,65 @@ test "a number word's blank can be filled if it's asked for by name or number" w
   with_gapped_hundred(() => {
     expect run_command("list toy.rom {each("one+hundred:two", "n=1+6:n=2")} n=2")
       == CommandResult { stdout: "'w-ah-n 'hh-ah-n 't-uw d-r-ih-d.\n't-uw.\n" }
+  })
+}
+
+// The audio's header, and its samples.
+fn audio_written() -> (List<u8>, List<Int>) {
+  audio = scenarios.read_file_bytes("out.wav") else panic("say wrote it")
+  (audio[..44], audio[44..].chunks(2).map(pair => Int(i16.wrap(pair.load_le16(0)))))
+}
+
+test "the volume scales every sample, and changes nothing else" with scenarios {
+  (arguments, volume, printed) = each(
+    ("see:n=2", 400, "9750 samples, 975 ms\n"),
+    ("see:n=2 hi --interrupt no@200 --pitch 180", 50, "17750 samples, 1775 ms\n"),
+    ("hi", 0, "7550 samples, 755 ms\n"),
+    ("hi", 100, "7550 samples, 755 ms\n"),
+    ("hi", 266, "7550 samples, 755 ms\n"),
+  )
+
+  with_gapped_hundred(() => {
+    expect run_say(arguments) == CommandResult { stdout: printed }
+    (header, samples) = audio_written()
+    jaw_rows = read_file("out.csv")
+
+    expect run_say("{arguments} --volume {volume}") == CommandResult { stdout: printed }
+    expect audio_written() == (header, samples.map(sample => sample * volume / 100))
+    expect read_file("out.csv") == jaw_rows
+  })
+}
+
+test "a volume has to be a whole number from 0 to 400" with scenarios {
+  volume = each("401", "-1", "1.5", "50%", "loud", "99999999999999999999")
+  with_gapped_hundred(() => {
+    ended = run_say("hi --volume {volume}")
+    expect ended.exit_code == 2 and ended.stdout == "" and ended.stderr.contains("--volume")
+    expect outputs() == (none, none)
+  })
+}
+
+test "the help shows the volume" with scenarios {
+  with_tool(() => {
+    expect run_command("say --help").stdout.contains("--volume PERCENT")
+  })
+}
+
+// At the usual volume these peak at -12275, -12209 and -11981. `two` is quiet enough for any
+// volume.
+test "a volume that would clip is refused, and neither file is touched" with scenarios {
+  (arguments, loudest) =
+    each(("hi", 266), ("two two two two two two hi", 268), ("two --interrupt hi@2000", 273))
+
+  (volume, has_old_files) = (each(loudest + 1, 400), each(false, true))
+  with_gapped_hundred(() => {
+    if has_old_files { expect run_say("two --volume {volume}").exit_code == 0 }
+    names = scenarios.main_host().run_function(() => io.list_names("."))
+    before = outputs()
+    expect run_say("{arguments} --volume {volume}")
+      == refusal("the audio would clip at a volume of {volume}")
+    expect outputs() == before
+    expect scenarios.main_host().run_function(() => io.list_names(".")) == names
+    expect run_say("{arguments} --volume {loudest}").exit_code == 0
   })
 }

@@ -10,6 +10,7 @@ import ./sounds { tick_ms }
 import ./toy { Motor, Setup }
 import ./utterances { Origin }
 import ./voice { Voice, sample_rate, tick_samples }
+import ./volume { Volume, scaled }
 
 const sample_size = 2
 const header_size = 44
@@ -19,7 +20,10 @@ const max_ticks = (u32.max_value() - header_size) / (tick_samples * sample_size)
 
 pub data TooLong {}
 
-// Its length is settled here, before any pitch is chosen.
+// The audio would clip.
+pub data TooLoud {}
+
+// Its length is settled here, before any pitch or volume is chosen.
 pub type Recording { phrases: [Phrase], motor: Motor, start: Performance, pub readonly ticks: Size }
   where ticks <= max_ticks
   claim @start.lasts(@ticks)
@@ -51,7 +55,7 @@ pub fn Recording.new(phrases: [Phrase], motor: Motor, script: Script) -> Recordi
   Recording { phrases, motor, start, ticks }
 }
 
-pub fn Recording.write_audio<E>(self, pitch: Pitch, add: fn([u8]) fails E) {
+pub fn Recording.write_audio<E>(self, pitch: Pitch, volume: Volume, add: fn([u8]) fails E) {
   add(wav_header(@ticks * tick_samples * sample_size))
   var show = copy @start, glider = Glider(@phrases), speaker = Voice()
   var bytes = [u8(0); tick_samples * sample_size]
@@ -62,12 +66,15 @@ pub fn Recording.write_audio<E>(self, pitch: Pitch, add: fn([u8]) fails E) {
     tick = show.tick()
     samples = speaker.render(glider.controls(tick.beat.note, pitch))
     for index, sample in samples {
-      invariant every done in 0..index { bytes.load_le16(2 * done) == u16.wrap(samples[done]) }
+      invariant every done in 0..index {
+        is_scaled(bytes.load_le16(2 * done), samples[done], volume)
+      }
 
-      bytes.store_le16(index * sample_size, u16.wrap(sample))
+      level = scaled(sample, volume) else fail TooLoud {}
+      bytes.store_le16(index * sample_size, u16.wrap(level))
     }
 
-    prove @is_sound_of(pitch, at, bytes)
+    prove @is_sound_of(pitch, volume, at, bytes)
     add(bytes)
   }
 }

@@ -57,7 +57,7 @@ test "the pitch doesn't change the number of samples" (
   }
 
   recording = Recording(rom, motor, script)
-  (first, second) = (recording.audio_bytes(low), recording.audio_bytes(high))
+  (first, second) = (recording.audio_bytes(low, 100), recording.audio_bytes(high, 100))
   expect first.size == second.size and (first == second) == (low == high)
   expect first.size == 44 + first.load_le32(40)
   expect first.size == 44 + 100 * (jaw_rows(recording).lines().size - 1)

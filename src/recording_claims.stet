@@ -2,22 +2,29 @@
 part of recording
 
 // All that `write_audio` writes, in one piece, so that claims can be made about it.
-pub fn Recording.audio_bytes(self, pitch: Pitch) -> List<u8> {
-  // At any pitch, the WAV file has 50 samples for each tick, and its header says so.
-  claim result.size == 44 + 100 * @ticks
-  claim result.load_le32(4) == result.size - 8 and result.load_le32(40) == result.size - 44
+pub fn Recording.audio_bytes(self, pitch: Pitch, volume: Volume) -> List<u8> {
+  // At any pitch and volume, the WAV file has 50 samples for each tick, and its header says so.
+  claim if succeeds { result.size == 44 + 100 * @ticks }
+  claim if succeeds {
+    result.load_le32(4) == result.size - 8 and result.load_le32(40) == result.size - 44
+  }
 
   // Each 5 ms of it is made from the note that the jaw file's row for that time names.
-  claim every at in 0..@ticks {
-    @is_sound_of(pitch, at, result[44 + 100 * at..144 + 100 * at])
+  claim if succeeds {
+    every at in 0..@ticks {
+      @is_sound_of(pitch, volume, at, result[44 + 100 * at..144 + 100 * at])
+    }
   }
+
+  // The voice's own level, and any below it, is never refused.
+  claim if volume <= 100 { succeeds }
 
   var file = List<u8>()
   spec var count = 0
-  @write_audio(pitch, piece => {
+  @write_audio(pitch, volume, piece => {
     invariant count >= 0 and file.size == if count == 0 { 0 } else { 44 + 100 * (count - 1) }
     invariant every at in 0..count - 1 {
-      @is_sound_of(pitch, at, file[44 + 100 * at..144 + 100 * at])
+      @is_sound_of(pitch, volume, at, file[44 + 100 * at..144 + 100 * at])
     }
 
     file.extend(piece)
@@ -27,12 +34,19 @@ pub fn Recording.audio_bytes(self, pitch: Pitch) -> List<u8> {
   file
 }
 
-spec fn Recording.is_sound_of(self, pitch: Pitch, at: Int, bytes: [u8]) -> Bool {
+spec fn Recording.is_sound_of(self, pitch: Pitch, volume: Volume, at: Int, bytes: [u8]) -> Bool {
   opaque
 
   (_, _, samples) = @sound_at(pitch, at) else return false
-  bytes.size == 100
-    and every index in 0..50 { bytes.load_le16(2 * index) == u16.wrap(samples[index]) }
+  bytes.size == 100 and every index in 0..50 {
+    is_scaled(bytes.load_le16(2 * index), samples[index], volume)
+  }
+}
+
+// A player reads the bits as a signed number. That's the exact value, so it's neither wrapped nor
+// clipped.
+spec fn is_scaled(bits: u16, sample: Int, volume: Int) -> Bool {
+  (if bits < 32768 { Int(bits) } else { Int(bits) - 65536 }) == sample * volume / 100
 }
 
 spec fn Recording.sound_at(self, pitch: Pitch, at: Int) -> (Glider, Voice, [i16; tick_samples])? {
@@ -62,9 +76,14 @@ fn sounded(
   (next_glider, next_speaker, samples)
 }
 
-pub proof fn pitch_never_changes_length(recording: Recording, first: Pitch, second: Pitch) {
-  claim if recording.audio_bytes(first) returns one {
-    if recording.audio_bytes(second) returns other { one.size == other.size }
+pub proof fn pitch_never_changes_length(
+  recording: Recording,
+  first: Pitch,
+  second: Pitch,
+  volume: Volume,
+) {
+  claim if recording.audio_bytes(first, volume) returns one {
+    if recording.audio_bytes(second, volume) returns other { one.size == other.size }
   }
 }
 
