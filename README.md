@@ -82,6 +82,11 @@ wrong option or a file that it can't read or write, as the other commands do.
 | `--jaw-travel MS` | The motor's time from shut to wide open | 5 to 2000, by fives | 100 |
 | `--jaw-lag MS` | The motor's delay before it obeys a command | 0 to 500, by fives | 20 |
 
+The voice never clips. If a volume would take any sample past 16 bits, `say` exits with 1, writes
+nothing, and names the loudest volume that fits. That depends on the phrases and the pitch, and is
+never below 100. Said one at a time at the usual pitch, the hundred example phrases all fit at 155,
+and half of them at 230. At 0 the audio is silent, and the jaw still moves.
+
 The audio is a 16-bit mono WAV file at 10 kHz. The jaw file has a row for every 5 ms:
 
 | Column | Meaning |

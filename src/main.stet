@@ -131,8 +131,10 @@ fn say(rom_file: Path, playlist: [Sentence], options: SayOptions) {
 
   save_recording(
     session, spoken.origins, options.pitch, options.volume, audio_file, jaw_file,
-  ) catch recording.TooLoud(_) {
-    fail Refused { message: "the audio would clip at a volume of {options.volume}" }
+  ) catch recording.TooLoud { loudest } {
+    fail Refused {
+      message: "the audio would clip at a volume of {options.volume}, and the loudest that fits is {loudest}",
+    }
   }
 
   // Two names for a new file only turn out to be the same once it exists. An old file was refused

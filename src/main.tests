@@ -545,8 +545,9 @@ test "a volume that would clip is refused, and neither file is touched" with sce
     if has_old_files { expect run_say("two --volume {volume}").exit_code == 0 }
     names = scenarios.main_host().run_function(() => io.list_names("."))
     before = outputs()
-    expect run_say("{arguments} --volume {volume}")
-      == refusal("the audio would clip at a volume of {volume}")
+    expect run_say("{arguments} --volume {volume}") == refusal(
+      "the audio would clip at a volume of {volume}, and the loudest that fits is {loudest}"
+    )
     expect outputs() == before
     expect scenarios.main_host().run_function(() => io.list_names(".")) == names
     expect run_say("{arguments} --volume {loudest}").exit_code == 0

@@ -10,7 +10,7 @@ import ./sounds { tick_ms }
 import ./toy { Motor, Setup }
 import ./utterances { Origin }
 import ./voice { Voice, sample_rate, tick_samples }
-import ./volume { Volume, scaled }
+import ./volume { Volume, loudest_for, max_volume, scaled }
 
 const sample_size = 2
 const header_size = 44
@@ -20,8 +20,8 @@ const max_ticks = (u32.max_value() - header_size) / (tick_samples * sample_size)
 
 pub data TooLong {}
 
-// The audio would clip.
-pub data TooLoud {}
+// The audio would clip at any volume above `loudest`.
+pub data TooLoud { loudest: Volume }
 
 // Its length is settled here, before any pitch or volume is chosen.
 pub type Recording { phrases: [Phrase], motor: Motor, start: Performance, pub readonly ticks: Size }
@@ -70,13 +70,24 @@ pub fn Recording.write_audio<E>(self, pitch: Pitch, volume: Volume, add: fn([u8]
         is_scaled(bytes.load_le16(2 * done), samples[done], volume)
       }
 
-      level = scaled(sample, volume) else fail TooLoud {}
+      level = scaled(sample, volume) else fail TooLoud { loudest: @loudest_volume(pitch) }
       bytes.store_le16(index * sample_size, u16.wrap(level))
     }
 
     prove @is_sound_of(pitch, volume, at, bytes)
     add(bytes)
   }
+}
+
+// The loudest volume at which no sample would clip.
+fn Recording.loudest_volume(self, pitch: Pitch) -> Volume {
+  var show = copy @start, glider = Glider(@phrases), speaker = Voice(), loudest: Volume = max_volume
+  for _ in 0..@ticks {
+    tick = show.tick()
+    loudest = loudest_for(speaker.render(glider.controls(tick.beat.note, pitch)), loudest)
+  }
+
+  loudest
 }
 
 fn wav_header(data_size: Size) -> List<u8> {

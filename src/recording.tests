@@ -62,3 +62,30 @@ test "the pitch doesn't change the number of samples" (
   expect first.size == 44 + first.load_le32(40)
   expect first.size == 44 + 100 * (jaw_rows(recording).lines().size - 1)
 }
+
+test "a volume scales the audio exactly, unless that would clip" (
+  sample: Sample,
+  motor: Motor,
+  pitch: Pitch,
+  volume: Volume,
+) {
+  rom = [sample.phrase()]
+  recording = Recording(rom, motor, first_phrase)
+  usual = samples_in(recording.audio_bytes(pitch, 100))
+  (low, high) = (usual.min() else 0, usual.max() else 0)
+  loudest = List
+      .filled_by(401, percent => percent)
+      .find_last_where(percent => -32768 <= low * percent / 100 and high * percent / 100 <= 32767)
+    else panic("silence fits")
+
+  if volume <= loudest {
+    expect samples_in(recording.audio_bytes(pitch, volume))
+      == usual.map(level => level * volume / 100)
+  } else {
+    expect recording.audio_bytes(pitch, volume) fails TooLoud { loudest }
+  }
+}
+
+fn samples_in(audio: [u8]) -> List<Int> {
+  audio[44..].chunks(2).map(pair => Int(i16.wrap(pair.load_le16(0))))
+}

@@ -11,3 +11,9 @@ test "a sample can be scaled up to the limits of 16 bits, and no further" {
   expect scaled(8191, 400) == 32764 and scaled(8192, 400) is none
   expect scaled(-8192, 400) == -32768 and scaled(-8193, 400) is none
 }
+
+test "the loudest volume is set by the largest sample, on either side of zero" {
+  expect loudest_for([], 400) == 400 and loudest_for([0, 8191, -8192], 400) == 400
+  expect loudest_for([9000, -16384, 10], 400) == 200 and loudest_for([16384, -9000], 400) == 199
+  expect loudest_for([-32768, 32767], 400) == 100 and loudest_for([9000], 150) == 150
+}
