@@ -6,7 +6,10 @@ pub const max_volume = 400
 pub type Volume = Int where 0 <= it <= max_volume
 
 // It's none if the scaled sample doesn't fit in 16 bits.
-pub fn scaled(sample: i16, volume: Volume) -> i16? { i16.of(Int(sample) * volume / 100) }
+pub fn scaled(sample: i16, volume: Volume) -> i16? {
+  if volume == 100 { return sample }  // This saves the usual case a division for each sample.
+  i16.of(Int(sample) * volume / 100)
+}
 
 // The loudest volume, up to `limit`, at which all of these samples fit.
 pub fn loudest_for(samples: [i16], limit: Volume) -> Volume {
