@@ -10,7 +10,7 @@ import ./sounds { tick_ms }
 import ./toy { Motor, Setup }
 import ./utterances { Origin }
 import ./voice { Voice, sample_rate, tick_samples }
-import ./volume { Volume, loudest_for, max_volume, scaled }
+import ./volume { Volume, all_fit, loudest_for, max_volume, scaled }
 
 const sample_size = 2
 const header_size = 44
@@ -81,8 +81,16 @@ pub fn Recording.write_audio<E>(self, pitch: Pitch, volume: Volume, add: fn([u8]
 
 // The loudest volume at which no sample would clip.
 fn Recording.loudest_volume(self, pitch: Pitch) -> Volume {
+  claim result >= 100 and @fits(pitch, result, @ticks)
+  claim result == 400 or not @fits(pitch, result + 1, @ticks)
+
   var show = copy @start, glider = Glider(@phrases), speaker = Voice(), loudest: Volume = max_volume
-  for _ in 0..@ticks {
+  for at in 0..@ticks {
+    invariant show.is_at(@start, at)
+    invariant @voice_after(pitch, at) is some(now) and identical(now, (glider, speaker))
+    invariant loudest >= 100 and @fits(pitch, loudest, at)
+    invariant loudest == 400 or not @fits(pitch, loudest + 1, at)
+
     tick = show.tick()
     loudest = loudest_for(speaker.render(glider.controls(tick.beat.note, pitch)), loudest)
   }

@@ -19,6 +19,12 @@ pub fn Recording.audio_bytes(self, pitch: Pitch, volume: Volume) -> List<u8> {
   // The voice's own level, and any below it, is never refused.
   claim if volume <= 100 { succeeds }
 
+  // A volume is refused only if it would clip, and the one that's offered is the loudest that
+  // won't.
+  claim if fails TooLoud { loudest } {
+    loudest < volume and @fits(pitch, loudest, @ticks) and not @fits(pitch, loudest + 1, @ticks)
+  }
+
   var file = List<u8>()
   spec var count = 0
   @write_audio(pitch, volume, piece => {
@@ -47,6 +53,13 @@ spec fn Recording.is_sound_of(self, pitch: Pitch, volume: Volume, at: Int, bytes
 // clipped.
 spec fn is_scaled(bits: u16, sample: Int, volume: Int) -> Bool {
   (if bits < 32768 { Int(bits) } else { Int(bits) - 65536 }) == sample * volume / 100
+}
+
+// Whether every sample of the first `ticks` ticks fits in 16 bits at this volume.
+spec fn Recording.fits(self, pitch: Pitch, volume: Int, ticks: Int) -> Bool {
+  every at in 0..ticks {
+    @sound_at(pitch, at) is some((_, _, samples)) and all_fit(samples, volume)
+  }
 }
 
 spec fn Recording.sound_at(self, pitch: Pitch, at: Int) -> (Glider, Voice, [i16; tick_samples])? {
@@ -84,6 +97,17 @@ pub proof fn pitch_never_changes_length(
 ) {
   claim if recording.audio_bytes(first, volume) returns one {
     if recording.audio_bytes(second, volume) returns other { one.size == other.size }
+  }
+}
+
+pub proof fn volume_never_changes_length(
+  recording: Recording,
+  pitch: Pitch,
+  first: Volume,
+  second: Volume,
+) {
+  claim if recording.audio_bytes(pitch, first) returns one {
+    if recording.audio_bytes(pitch, second) returns other { one.size == other.size }
   }
 }
 
