@@ -9,6 +9,8 @@ test "$("$PROGRAM" list robot.rom | wc -l)" -eq 100
 # This checksum is from the program as it was before names and blanks.
 "$PROGRAM" say robot.rom 1 2 3 --interrupt 4@900 --audio old.wav --jaw old.csv
 test "$(cat robot.rom old.wav old.csv | cksum)" = "3218777221 167238"
+"$PROGRAM" say robot.rom 1 2 3 --interrupt 4@900 --volume 100 --audio old.wav --jaw old.csv
+test "$(cat robot.rom old.wav old.csv | cksum)" = "3218777221 167238"
 
 # One phrase that fills the ROM, with the slowest motor.
 { yes '^m-aa' | head -n 2043 | tr '\n' ' '; echo m; } > long.txt
@@ -42,6 +44,10 @@ grep -q 'only the first 599 of' error
 "$PROGRAM" say robot.rom 1 --audio only.wav --jaw /dev/null
 cmp both.csv only.csv
 cmp both.wav only.wav
+
+# Audio that's thrown away isn't made, so it can't clip.
+"$PROGRAM" say robot.rom 1 --volume 400 --audio /dev/null --jaw loud.csv
+cmp both.csv loud.csv
 
 # Standard output is for the summary, so no output can go there.
 code=0
