@@ -9,6 +9,7 @@ writes the audio, and the commands for the motor that moves the toy's jaw.
     ./voicebox list robot.rom
     ./voicebox say robot.rom 1 2 3 --audio hello.wav --jaw hello.csv
     ./voicebox say robot.rom 2 --interrupt 4@900 --pitch 180 --audio ouch.wav --jaw ouch.csv
+    ./voicebox say robot.rom 1 --volume 40 --audio bedtime.wav --jaw bedtime.csv
 
 The hundred example phrases take 1,580 of the ROM's 4,096 bytes, or 2.8 bytes a syllable. A hundred
 phrases always fit if they average 39 sounds, pauses and blanks or fewer, and have no names.
@@ -99,7 +100,7 @@ The audio is a 16-bit mono WAV file at 10 kHz. The jaw file has a row for every 
 The ROM's format is at the top of src/rom.stet.
 
 ## What's proved
-These hold for any phrases, playlist, interruptions, motor options and pitch. To the toy a
+These hold for any phrases, playlist, interruptions, motor options, pitch and volume. To the toy a
 sentence is one phrase, so what's said here about speaking a phrase holds across every join.
 
 - **The jaw is shut in time.** A motor that's fed the jaw file's rounded commands is fully shut from
@@ -122,8 +123,12 @@ sentence is one phrase, so what's said here about speaking a phrase holds across
 - **The files hold the whole performance.** They end when the playlist and the interruptions have all
   had their turn, the last phrase has ended, and the jaw has shut and rested. A performance is
   refused as too long only if it's still going at a WAV file's limit.
-- **The pitch never changes the number of samples.** The WAV file has 50 for each row of the jaw
-  file, and both sizes in its header say so.
+- **Neither the pitch nor the volume changes the number of samples.** The WAV file has 50 for each row
+  of the jaw file, and both sizes in its header say so. The jaw file is made without either.
+- **The volume never clips or wraps a sample.** Each is exactly the voice's own, times the volume,
+  divided by 100 and rounded toward zero. A volume is refused only if a sample wouldn't fit in 16
+  bits, so never at 100 or below, and the one that's offered is the loudest that fits. That the voice
+  itself doesn't clip, before it's scaled, is only tested.
 - **The audio and the jaw file are in step.** Each row says what's commanded, seen and heard in its
   tick, and the 50 samples at that time are what the voice makes of that same tick's sound. That the
   voice itself adds no delay is only tested.
@@ -134,9 +139,9 @@ sentence is one phrase, so what's said here about speaking a phrase holds across
   blank may stand, are only tested.
 - **A sentence has the sounds, stresses and pauses that writing it on one line would give,** and the
   ending of its first part's last phrase. Each piece is the phrase with that number or name. It's
-  refused exactly if a phrase is missing, the parts don't match the blanks, or it's too long. Asking
-  for it again gives the same. Passing the pieces on in order, from the command line to the toy, is
-  only tested.
+  refused exactly if a phrase is missing, a word of `n=` has a blank, the parts don't match the
+  blanks, or it's too long. Asking for it again gives the same. Passing the pieces on in order, from
+  the command line to the toy, and what a refusal's message says, are only tested.
 - **A number's words are proper English for that number.** Which word has which value, and reading
   `n=` from the command line, are only tested.
 - Sequencing, gliding and rendering a tick don't allocate memory.
@@ -147,14 +152,15 @@ src/listener.stet and src/servo.stet say what's expected of the toy, and src/rec
 says what's in the files.
 
 ## What's only tested
-- Reading phrases from text, turning the command line into a script and a motor, saving the files,
-  and the format's fields in the WAV header.
+- Reading phrases from text, turning the command line into a script, a motor and a volume, saving
+  the files, and the format's fields in the WAV header.
 - In the built program, random sentences have the same audio and jaw movements as their sounds on one
   line, with four motors and pitches and with interruptions. Their `phrase` and `frame` columns match
   a model. It's proved only that the place that's named holds that same sound.
 - `n=` gives the same words as a model does, for every number from 0 to 999999.
-- The first example's ROM, and a performance of it, are the same as before names and blanks.
-- If the disk fills up, `say` leaves both of its old files as they were.
+- The first example's ROM, and a performance of it, are the same as before names, blanks and the
+  volume, both without `--volume` and at 100.
+- If the disk fills up, or the volume would clip, `say` leaves both of its old files as they were.
 - The voice adds no delay: in the built program's audio, a sound after a silence and the burst of a p
   each begin on their own row of the jaw file.
 - The voice doesn't clip, on every pair of sounds at ten pitches, on the loudest vowel at every pitch,
