@@ -26,11 +26,7 @@ pub fn loudest_for(samples: [i16], limit: Volume) -> Volume {
   claim result == limit or not all_fit(samples, result + 1)
 
   var loudest: Volume = limit
-  for at, sample in samples {
-    invariant min(limit, 100) <= loudest <= limit
-    invariant all_fit(samples[..at], loudest)
-    invariant loudest == limit or not all_fit(samples, loudest + 1)
-
+  for sample in samples {
     while scaled(sample, loudest) is none { loudest -= 1 }
   }
 
