@@ -104,50 +104,58 @@ These hold for any phrases, playlist, interruptions, motor options, pitch and vo
 sentence is one phrase, so what's said here about speaking a phrase holds across every join.
 
 - **The jaw is shut in time.** A motor that's fed the jaw file's rounded commands is fully shut from
-  the start to the end of every row of a p, b or m, and when the file ends. That takes the motor to
-  move as its options say.
+  the start to the end of every row of a p, b or m, and when the file ends. This assumes that the
+  motor has the travel and lag that its options give.
 - **The jaw opens.** From the start of every vowel it opens at full speed, until it's as wide as the
-  vowel asks or the vowel's usual length is over. The motor is within a thousandth of that plan.
-- **Slowing is exact.** Every sound has its usual length, except that the last vowel before a p, b or
-  m gets just the time that the jaw lacks to open that far and shut again. Working out a vowel's
-  usual length and opening from its stress is only tested.
+  vowel asks or the vowel's usual length is over. The motor follows that to within a thousandth of
+  wide open.
+- **Slowing is exact.** Every sound has its usual length, except the last vowel before a p, b or m.
+  If the jaw needs longer to open and shut again, that vowel is held for just the extra time, even if
+  an interruption then cancels the p, b or m.
 - **A phrase is heard whole,** with no tick skipped or repeated, unless it's interrupted. Even then,
   the syllable that's being heard is finished, and no later one is begun. A phrase that's
   interrupted before its first sound isn't heard at all. The playlist's phrases never interrupt: each
   waits until the toy has finished and rested for 250 ms.
 - **An interruption is heard as soon as it can be.** It's asked for at the first tick at or after its
   time. Its phrase starts once the syllable is over, the motor's lag has passed, and the jaw can shut
-  for any p, b or m before its first vowel, unless a later request has replaced it. The silence that
-  it waits in is never longer than the lag plus the travel. Which of two interruptions wins when they
-  have the same millisecond is only tested.
-- **The files hold the whole performance.** They end when the playlist and the interruptions have all
-  had their turn, the last phrase has ended, and the jaw has shut and rested. A performance is
-  refused as too long only if it's still going at a WAV file's limit.
+  for any p, b or m before its first vowel. It waits in silence for no longer than the lag plus the
+  travel. But if another interruption comes before it starts, it's dropped, and the wait begins again
+  for the new one. Which of two wins when they have the same millisecond is only tested.
+- **The files aren't cut short.** They end when every phrase and interruption has been asked for, the
+  last phrase has ended, and the jaw has shut and rested. A performance is refused as too long only
+  if it's still going at a WAV file's limit.
 - **Neither the pitch nor the volume changes the number of samples.** The WAV file has 50 for each row
   of the jaw file, and both sizes in its header say so. The jaw file is made without either.
 - **The volume never clips or wraps a sample.** Each is exactly the voice's own, times the volume,
   divided by 100 and rounded toward zero. A volume is refused only if a sample wouldn't fit in 16
-  bits, so never at 100 or below, and the one that's offered is the loudest that fits. That the voice
-  itself doesn't clip, before it's scaled, is only tested.
+  bits, so never at 100 or below, and the one that's offered is the loudest that fits.
 - **The audio and the jaw file are in step.** Each row says what's commanded, seen and heard in its
-  tick, and the 50 samples at that time are what the voice makes of that same tick's sound. That the
-  voice itself adds no delay is only tested.
+  tick, and the 50 samples at that time are what the voice makes of that same tick's sound.
 - **A ROM gives back exactly the phrases that were packed,** with their names and blanks, so long as no
   name is repeated. Phrases are refused for their size only if they need more than 4,096 bytes, and
-  no ROM is larger. No bytes can crash the unpacker. It refuses any with a wrong checksum or a
-  repeated name, and any that no phrases would be packed as. Which names are allowed, and where a
-  blank may stand, are only tested.
+  no ROM is larger.
+- **A damaged ROM is refused.** This is proved for a wrong checksum, a repeated name, and bytes that
+  don't read as phrases. No bytes can crash the unpacker. Which names are allowed, and where a blank
+  may stand, are only tested. A ROM that no phrase file could give should be refused too, but some
+  with a right checksum aren't, such as one with two vowels in a syllable (see REVIEWS.md).
 - **A sentence has the sounds, stresses and pauses that writing it on one line would give,** and the
   ending of its first part's last phrase. Each piece is the phrase with that number or name. It's
-  refused exactly if a phrase is missing, a word of `n=` has a blank, the parts don't match the
-  blanks, or it's too long. Asking for it again gives the same. Passing the pieces on in order, from
-  the command line to the toy, and what a refusal's message says, are only tested.
-- **A number's words are proper English for that number.** Which word has which value, and reading
-  `n=` from the command line, are only tested.
-- Sequencing, gliding and rendering a tick don't allocate memory.
+  refused exactly if a phrase is missing, a later part or a word of `n=` has a blank, there isn't one
+  later part for each blank, or it's too long. Asking for it again gives the same.
+- **A number's words are proper English for that number.** Which word has which value is only tested.
+- **The sequencer, the glide and the voice allocate no memory in a tick.** That doesn't cover the
+  queue that holds sounds back for the motor's lag, or writing the files.
 
-The proofs about speaking start from a script and a motor that are already in memory, and stop at the
-bytes that are handed over to be saved. They cover the runs that finish, and don't rule out a panic.
+These rules share some gaps:
+
+- The proofs take the voice's samples as they come. How it sounds, that it adds no delay, and that it
+  doesn't clip before it's scaled are only tested.
+- Working out a vowel's usual length and opening from its stress is only tested.
+- Reading the command line, passing a sentence's pieces on in order, saving the files and wording the
+  errors are only tested. Two runs that write the same files at once can leave one's audio with the
+  other's jaw file.
+- Apart from the ROM's, the proofs cover the runs that finish, and don't rule out a panic.
+
 src/listener.stet and src/servo.stet say what's expected of the toy, and src/recording_claims.stet
 says what's in the files.
 
