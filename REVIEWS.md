@@ -59,3 +59,43 @@ file is next saved.
   same ROM.
 - Phrases of 4,087 sounds, 5,000 sentences (4 s), 40,000 interruptions (1 s), and a jaw file at the
   59-hour limit (23 s).
+
+## 2027-01-07, second review, at b6c6466
+No new bug was found. The code hasn't changed since the review above, so its bug and its questions
+still stand.
+
+### For the owner to decide
+The examples use the ROM of examples/robot.txt and examples/numbers.txt together.
+
+- **Should Ctrl-C be able to leave the new jaw file with the old audio?** Run `say ROM 1`, and then
+  `say ROM 2` on the same `--audio` and `--jaw`, with a SIGINT at a random moment of its 4 ms. In 122
+  of 1,000 tries, the audio was phrase 1's and the jaw file was phrase 2's. No message says so, and a
+  toy that plays the pair breaks rules 1 and 8 of NOTES.md. NOTES.md allows this for "a kill", and the
+  exit code isn't 0, so it isn't counted as a bug. But an ordinary Ctrl-C does it, and the moment takes
+  in two syncs, so it will be longer on a slow card. The review above saw no signal harm an old file.
+- **Should both outputs be allowed to be /dev/null?** `say ROM 1 --audio /dev/null --jaw /dev/null`
+  would be the way to learn a sentence's length without writing anything. It exits with 1 and "the same
+  file is named twice". NOTES.md says that outputs can be /dev/null, and either one alone can.
+
+Two smaller things were noticed. If two phrase files with byte order marks are joined by `cat`, as in
+README.md, and the second begins with a phrase, `pack` refuses that line. The mark is invisible in the
+message, which then seems to say that `"zero" isn't a name`. And a phrase with no vowel has a flat
+tune, so `hh-m-m-m?` stays at 175 Hz and doesn't rise.
+
+### What was tried
+- A full disk, a disk error, an interrupted call and three signals, each injected in turn at the file
+  calls of `say` and `pack` (750 runs). Every file was wholly old or wholly new, and exit code 0 always
+  meant that all were new. The pair was mixed only between its two renames, as NOTES.md says. The full
+  disk was an injected error, and not a real one.
+- Rules 11 and 13, against builds of fc22a29, b4cd080 and c26cd7c. 100 random ROMs, their listings and
+  1,000 performances were the same, byte for byte.
+- Every line of up to five tokens from `aa`, `m`, a space and `-'^,_?:#` (177,155 lines), against a
+  separate parser written from README.md. They agreed on what's refused, and on each listing.
+- Up to 5,000 interruptions that share three times. The last one given for each time always won.
+- The audio itself. Every sound is heard at 50, 110 and 400 Hz, and no two sounds give the same
+  samples. The pitch follows `--pitch` and the ending, and a sound dies away within 50 ms.
+- Phrases named `help`, `none`, `n` and `say`, repeated options, and file names that aren't UTF-8.
+- 45 more kinds of path and redirection, such as chains of dangling links, trailing slashes, 255-byte
+  names, /dev/fd, and a ROM that arrives slowly on a pipe. A ROM was repacked 1,000 times while in use.
+- A real WAV file at the limit (4,294,967,244 bytes, in 36 s and 13 MB). It reads back, and one more
+  tick is refused. Also a sentence with 4,084 blanks, and a phrase file of 70 MB (refused in 2 s).
