@@ -1,4 +1,5 @@
 // These tests run the real main on a simulated machine.
+import codec
 import server/scenarios { CommandResult, check_all_or_nothing, read_file, run_command, write_file }
 import ./glide { Glider }
 import ./numbers
@@ -551,5 +552,30 @@ test "a volume that would clip is refused, and neither file is touched" with sce
     expect outputs() == before
     expect scenarios.main_host().run_function(() => io.list_names(".")) == names
     expect run_say("{arguments} --volume {loudest}").exit_code == 0
+  })
+}
+
+test "a ROM that no phrase file could give is refused, and nothing is written" with scenarios {
+  // These are the bytes after "VBX1", with a right checksum.
+  hex = each(
+    "46013f545e6704",              // Two vowels in a syllable.
+    "46803f5ef7ff26",              // A stressed pause.
+    "63703e463fc2803f68287759",    // The same, after a good phrase.
+    "4600153f1c96cf66",            // A pause inside a syllable.
+    "4640153fdc1b5516",            // A sound that continues a pause.
+    "62713e463f4640153f2b337a60",  // The same, after a good phrase.
+    "403fb28b2924",                // Only a pause.
+    "69723e463f40403f293d6376",    // Only pauses, after a good phrase.
+    "aa01809f",                    // No phrases.
+  )
+
+  damage = if hex.size == 8 { "no phrases" } else { "a frame or a name that makes no sense" }
+  refused = refusal("can't use the ROM: it has {damage}")
+  with_tool(() => {
+    write_file("toy.rom", concat(["VBX1", codec.from_hex(hex) else panic("it's hex")]))
+    expect run_command("list toy.rom") == refused
+    expect run_command("list toy.rom 1") == refused
+    expect run_say("1") == refused
+    expect outputs() == (none, none)
   })
 }
