@@ -107,3 +107,49 @@ test "a right checksum doesn't excuse a bad or repeated name" {
     named("a"),
   ]))) fails Damaged.repeated_name
 }
+
+// Every list of at most `most` of these pieces, joined.
+fn strings_of(pieces: [List<u8>], most: Int) -> List<List<u8>> {
+  if most == 0 { return [[]] }
+  shorter = strings_of(pieces, most - 1)
+  [List<u8>()] + pieces.flat_map(piece => shorter.map(rest => piece + rest))
+}
+
+// What the command packs a phrase file as, unless it refuses it.
+fn packed_from(text: Str) -> List<u8>? {
+  written = notation.parse(text) catch _ { return none }
+  if written.is_empty() { none } else { pack(written) }
+}
+
+fn expect_refused_or_packable(body: [u8]) {
+  image = with_checksum(concat(["VBX1", body]))
+  stored = unpack(image) catch _ { return }
+  expect packed_from(stored.map(notation.write).join("\n")) == image
+}
+
+test "every short ROM that's accepted has a listing that packs to the same bytes" {
+  // A pause, aa and m, each continuing a syllable or starting a weak or stressed one. Then a blank,
+  // a name and an ending.
+  frames = [0, 6, 21].flat_map(sound => [0, 0x40, 0x80].map(start => concat([[u8(start + sound)]])))
+  for body in strings_of(frames + [concat([[0x7e]]), concat(["a>"]), concat([[0x3f]])], 4) {
+    expect_refused_or_packable(body)
+    expect_refused_or_packable(concat([body, [0x7f]]))
+  }
+}
+
+test "a ROM with any byte changed and a right checksum is refused, or its listing packs to it" {
+  image = pack(notation.parse(", 's-t-r-iy-t m, _ ax?\ngo: ^g-ow,, hh-m-m!\n_"))
+  for at in 4..image.size - 4 {
+    for byte in 0..=255 {
+      expect_refused_or_packable(concat([image[4..at], [u8(byte)], image[at + 1..image.size - 4]]))
+    }
+  }
+}
+
+test "every short phrase file that packs gives a ROM that's accepted" {
+  pieces = ["aa", "m", " ", "-", "'", ",", "_", "a:", "\n"].map(piece => concat([piece]))
+  for bytes in strings_of(pieces, 5) {
+    text = bytes.utf8_lossy()
+    if packed_from(text) is some(image) { expect unpack(image) == notation.parse(text) }
+  }
+}
