@@ -15,7 +15,8 @@
    It waits in silence for no longer than the motor's lag plus its travel.
 5. A hundred phrases fit in 4,096 bytes, and no ROM is ever larger.
 6. The toy says what was written: a ROM gives back the phrases that were packed, with their names
-   and blanks, and a damaged one is refused.
+   and blanks. A ROM is accepted exactly if `pack` could have written it, so its listing always
+   packs to the same bytes. Any other is refused as damaged.
 7. The voice never overflows or clips, whatever the sounds, the pitch and the volume.
 8. The audio and the jaw file have the same length, and each row names what's heard at its time.
 9. A sentence has exactly the audio and jaw movements of the same sounds written on one line, with
@@ -48,7 +49,6 @@
 - Once a phrase has ended and the jaw has shut, 250 ms of silence follow, unless it's interrupted.
 - A syllable may have no vowel, as in `hh-m-m`. The names of sounds can be in either case.
 - A phrase's name may have spaces before it, and needs none after its colon. It's in lower case only.
-- A ROM that has a bad or repeated name, or a blank in the middle of a syllable, counts as damaged.
 - A phrase's number and an `n=` may have leading zeros, so `n=007` is `seven`. Any run of digits is a
   phrase's number, so one that's too large exits with 1. A piece that couldn't be a name exits with 2.
 - `n=` refuses a word of its number that has a blank, whether or not a part is given to fill it. If

@@ -134,10 +134,9 @@ sentence is one phrase, so what's said here about speaking a phrase holds across
 - **A ROM gives back exactly the phrases that were packed,** with their names and blanks, so long as no
   name is repeated. Phrases are refused for their size only if they need more than 4,096 bytes, and
   no ROM is larger.
-- **A damaged ROM is refused.** This is proved for a wrong checksum, a repeated name, and bytes that
-  don't read as phrases. No bytes can crash the unpacker. Which names are allowed, and where a blank
-  may stand, are only tested. A ROM that no phrase file could give should be refused too, but some
-  with a right checksum aren't, such as one with two vowels in a syllable (see REVIEWS.md).
+- **A damaged ROM is refused.** This is proved for a wrong checksum, a repeated name, no phrases, and
+  bytes that don't read as phrases. No bytes can crash the unpacker. Which names are allowed, and
+  where a vowel, a pause or a blank may stand, are only tested.
 - **A sentence has the sounds, stresses and pauses that writing it on one line would give,** and the
   ending of its first part's last phrase. Each piece is the phrase with that number or name. It's
   refused exactly if a phrase is missing, a later part or a word of `n=` has a blank, there isn't one
@@ -162,6 +161,9 @@ says what's in the files.
 ## What's only tested
 - Reading phrases from text, turning the command line into a script, a motor and a volume, saving
   the files, and the format's fields in the WAV header.
+- A ROM is accepted exactly if `pack` could have written it, and then its listing packs to the same
+  bytes. That's tried on short ROMs and phrase files made in every way from a few pieces, and on every
+  change of one byte in a longer ROM.
 - In the built program, random sentences have the same audio and jaw movements as their sounds on one
   line, with four motors and pitches and with interruptions. Their `phrase` and `frame` columns match
   a model. It's proved only that the place that's named holds that same sound.

@@ -1,5 +1,5 @@
 // An entry is a phrase as it's written and stored, which may have a name and blanks.
-import ./phrases { Ending, Frame, Phrase }
+import ./phrases { Ending, Frame }
 
 pub type Name = Text where is_name(it)
 
@@ -11,20 +11,42 @@ pub fn is_name(bytes: [u8]) -> Bool {
 
 pub type Slot = frame(Frame) | blank
 
-pub data Entry { name: Name?, slots: List<Slot>, ending: Ending } where has_whole_syllables(slots)
+pub data Entry { name: Name?, slots: List<Slot>, ending: Ending } where can_be_written(slots)
 
-// A syllable starts at the beginning and after each blank, so no syllable spans a join.
-pub fn has_whole_syllables(slots: [Slot]) -> Bool {
-  slots.size > 0
-    and not continues_syllable(slots[0])
-    and every at in 1..slots.size { slots[at - 1] != :blank or not continues_syllable(slots[at]) }
+// Whether a line of a phrase file could give these slots.
+pub fn can_be_written(slots: [Slot]) -> Bool {
+  slots.any(slot => not is_pause(slot))
+    and slots.all(slot => not is_pause(slot) or slot == :frame(phrases.pause))
+    and has_whole_syllables(slots)
+    and not has_two_vowels_in_a_syllable(slots)
+}
+
+// A syllable starts at the beginning and after each blank or pause, so no syllable spans a join.
+fn has_whole_syllables(slots: [Slot]) -> Bool {
+  every at, slot in slots {
+    not continues_syllable(slot)
+      or (at > 0 and slots[at - 1] != :blank and not is_pause(slots[at - 1]))
+  }
+}
+
+fn has_two_vowels_in_a_syllable(slots: [Slot]) -> Bool {
+  var has_vowel = false
+  for slot in slots {
+    if not continues_syllable(slot) { has_vowel = false }
+    if is_vowel(slot) {
+      if has_vowel { return true }
+      has_vowel = true
+    }
+  }
+
+  false
 }
 
 fn continues_syllable(slot: Slot) -> Bool { slot is :frame(frame) and frame.start is none }
 
-pub fn Entry.unnamed(phrase: Phrase) -> Entry {
-  Entry { name: none, slots: phrase.frames.map(frame => Slot.frame(frame)), ending: phrase.ending }
-}
+fn is_pause(slot: Slot) -> Bool { slot is :frame(frame) and frame.sound == :pause }
+
+fn is_vowel(slot: Slot) -> Bool { slot is :frame(frame) and frame.sound.is_vowel() }
 
 pub fn find_named(stored: [Entry], name: Str) -> Size? {
   stored.find_where(entry => entry.name is some(own) and own == name)

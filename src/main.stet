@@ -111,7 +111,7 @@ fn list(rom_file: Path, asked: [Sentence]) {
   // rather than keep them all.
   for sentence in asked { _ = Utterance(stored, sentence) }
   for sentence in asked {
-    Console.print(notation.write(Entry.unnamed(Utterance(stored, sentence).phrase)))
+    Console.print(notation.write_phrase(Utterance(stored, sentence).phrase))
   }
 }
 

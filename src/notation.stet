@@ -6,7 +6,7 @@
 // stress mark goes before its syllable, and a comma after one is a pause. `_` in place of a
 // syllable is a blank.
 import ./entries { Entry, Name, Slot }
-import ./phrases { Ending, Frame, Stress }
+import ./phrases { Ending, Frame, Phrase, Stress }
 import ./sounds { Sound }
 
 const blank_mark = "_"
@@ -111,8 +111,17 @@ fn sound_named(name: Str) -> Sound? {
 }
 
 pub fn write(entry: Entry) -> Text {
-  var text = if entry.name is some(name) { "{name}: " } else { "" }
-  for index, slot in entry.slots {
+  line = write_slots(entry.slots, entry.ending)
+  if entry.name is some(name) { "{name}: {line}" } else { line }
+}
+
+pub fn write_phrase(phrase: Phrase) -> Text {
+  write_slots(phrase.frames.map(frame => Slot.frame(frame)), phrase.ending)
+}
+
+fn write_slots(slots: [Slot], ending: Ending) -> Text {
+  var text = ""
+  for index, slot in slots {
     space = if index == 0 { "" } else { " " }
     match slot {
       :blank => text.add("{space}{blank_mark}")
@@ -122,5 +131,5 @@ pub fn write(entry: Entry) -> Text {
     }
   }
 
-  "{text}{entry.ending.mark}"
+  "{text}{ending.mark}"
 }

@@ -11,6 +11,8 @@
 // A blank is the byte 0x7e. A name is in ASCII, and is followed by the byte 0x3e. No sound has the
 // low six bits of those two. No character of a name is also an ending, so the endings alone divide
 // a ROM into its phrases.
+//
+// A ROM has at least one phrase, and each is one that a line of text could give, as `Entry` says.
 must not panic
 
 import crc
@@ -34,6 +36,7 @@ pub table Damaged | message: Str {
   not_a_rom       | "it isn't a voice box ROM"
   checksum        | "its checksum is wrong, so it's damaged"
   bad_frame       | "it has a frame or a name that makes no sense"
+  no_phrases      | "it has no phrases"
   repeated_name   | "two of its phrases have the same name"
 }
 
@@ -74,13 +77,17 @@ spec fn cost(entry: Entry) -> Int {
 }
 
 pub fn unpack(image: [u8]) -> List<Entry> {
-  // A ROM is accepted exactly if it's what some phrases with different names would be packed as.
+  // A ROM is accepted exactly if it's what one or more phrases with different names would be packed
+  // as.
   claim if succeeds {
-    is_sealed(image) and holds(image, result) and not has_repeated_name(result)
+    is_sealed(image) and holds(image, result) and result.size > 0 and not has_repeated_name(result)
   }
 
   claim every stored: List<Entry> {
-    if is_sealed(image) and holds(image, stored) and not has_repeated_name(stored) {
+    if is_sealed(image)
+        and holds(image, stored)
+        and stored.size > 0
+        and not has_repeated_name(stored) {
       succeeds and result == stored
     }
   }
@@ -91,6 +98,7 @@ pub fn unpack(image: [u8]) -> List<Entry> {
   end = image.size - checksum_size
   if image.load_le32(end) != crc.crc32(0, image[..end]) { fail Damaged.checksum }
   stored = read_entries(image[magic.size..end]) else fail Damaged.bad_frame
+  if stored.is_empty() { fail Damaged.no_phrases }
   if has_repeated_name(stored) { fail Damaged.repeated_name }
   stored
 }
@@ -148,13 +156,11 @@ fn read_entry(bytes: [u8], ending: Ending) -> Entry? {
 
 fn read_slots(bytes: [u8]) -> List<Slot>? {
   claim if result is some(found) {
-    found.map(slot_byte) == bytes and entries.has_whole_syllables(found)
+    found.map(slot_byte) == bytes and entries.can_be_written(found)
   }
 
   claim every written: List<Slot> {
-    if written.map(slot_byte) == bytes and entries.has_whole_syllables(written) {
-      result == written
-    }
+    if written.map(slot_byte) == bytes and entries.can_be_written(written) { result == written }
   }
 
   var slots = List<Slot>()
@@ -164,7 +170,7 @@ fn read_slots(bytes: [u8]) -> List<Slot>? {
     slots.push(try slot_from(byte))
   }
 
-  if entries.has_whole_syllables(slots) { slots } else { none }
+  if entries.can_be_written(slots) { slots } else { none }
 }
 
 fn slot_byte(slot: Slot) -> u8 {
@@ -198,7 +204,7 @@ fn ending_from(byte: u8) -> Ending? {
 
 // The toy says what was written.
 pub proof fn unpacking_undoes_packing(stored: [Entry]) {
-  require stored.sum(cost) <= capacity - 8, not has_repeated_name(stored)
+  require stored.sum(cost) <= capacity - 8, stored.size > 0, not has_repeated_name(stored)
 
   claim unpack(pack(stored)) == stored
 }

@@ -48,7 +48,11 @@ test "unpacking undoes packing" (generated: List<(Spelling?, Sample, List<Bool>)
 
   // So many long names may not fit.
   _ = pack(packed) catch too_large { packed.truncate(too_large.fitting) }
-  expect unpack(pack(packed)) == packed
+  if packed.is_empty() {
+    expect unpack(pack(packed)) fails Damaged.no_phrases
+  } else {
+    expect unpack(pack(packed)) == packed
+  }
 }
 
 test "a ROM can be filled to its last byte, and no further" {

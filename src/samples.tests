@@ -7,22 +7,41 @@ import ./sounds { Sound }
 pub data Sample { stress: Stress, first: Sound, rest: Frames, ending: Ending }
 pub type Frames = List<Frame> where it.size <= 12
 
-// This can be any short phrase that a ROM can hold, even one that the notation can't express.
+// This can be any short phrase, even one that the notation can't express.
 pub fn Sample.phrase(self) -> Phrase {
   Phrase { frames: [Frame { sound: @first, start: @stress }] + @rest, ending: @ending }
 }
 
-// The same phrase, with a blank before each frame that's marked and starts a syllable. One more
-// mark puts a blank at the end.
+// The same sounds, split into syllables where a line of text would have to be, with a blank before
+// each frame that's marked and starts a syllable. One more mark puts a blank at the end, and so
+// does having only pauses.
 pub fn Sample.entry(self, marks: [Bool]) -> Entry {
-  var slots = List<Slot>()
+  var slots = List<Slot>(), syllable = List<Sound>()
   frames = @phrase().frames
-  for index, frame in frames {
-    if marks.get(index) == true and frame.start is not none { slots.push(:blank) }
+  for index, drawn in frames {
+    must_start =
+      syllable.has(:pause) or (drawn.sound.is_vowel() and syllable.any(sound => sound.is_vowel()))
+    frame = if drawn.sound == :pause {
+      phrases.pause
+    } else if must_start {
+      Frame { ..drawn, start: drawn.start else @stress }
+    } else {
+      drawn
+    }
+
+    if frame.start is not none {
+      syllable.clear()
+      if marks.get(index) == true { slots.push(:blank) }
+    }
+
+    syllable.push(frame.sound)
     slots.push(:frame(frame))
   }
 
-  if marks.get(frames.size) == true { slots.push(:blank) }
+  if marks.get(frames.size) == true or frames.all(frame => frame.sound == :pause) {
+    slots.push(:blank)
+  }
+
   Entry { name: none, slots, ending: @ending }
 }
 

@@ -4,9 +4,7 @@ fn utter(text: Str, sentence: Str) -> Utterance {
   Utterance(notation.parse(text), Sentence.read(sentence) else panic("it's a sentence"))
 }
 
-fn written(text: Str, sentence: Str) -> Text {
-  notation.write(Entry.unnamed(utter(text, sentence).phrase))
-}
+fn written(text: Str, sentence: Str) -> Text { notation.write_phrase(utter(text, sentence).phrase) }
 
 const greetings = "hi: ^hh-ay,!\n'b-aa-b?\nma: , m-aa"
 
