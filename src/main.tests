@@ -579,3 +579,15 @@ test "a ROM that no phrase file could give is refused, and nothing is written" w
     expect outputs() == (none, none)
   })
 }
+
+test "phrase files with byte order marks can be joined" with scenarios {
+  joined =
+    "\u{feff}hi: hh-ax 'l-ow.\r\n\u{feff}zero: 'z-ih r-ow\r\n\u{feff}\u{feff}, hh-m-m,, _,?\r\n"
+  with_tool(() => {
+    write_file("both.txt", joined)
+    expect run_command("pack both.txt --out toy.rom")
+      == CommandResult { stdout: "3 phrases in 35 of 4096 bytes\n" }
+    expect run_command("list toy.rom").stdout
+      == "hi: hh-ax 'l-ow.  # 1\nzero: 'z-ih r-ow.  # 2\n, hh-m-m,, _,?  # 3\n"
+  })
+}
