@@ -114,13 +114,23 @@ table LineEnd | text: Str {
   old_mac     | "\r"
 }
 
-data Line { has_phrase: Bool, has_comment: Bool, end: LineEnd }
+type MarkCount = Int where 0 <= it <= 2
 
-test "each line is read by itself, however it ends" (lines: List<Line>) {
+data Line {
+  byte_order_marks: MarkCount,
+  has_name: Bool,
+  has_phrase: Bool,
+  has_comment: Bool,
+  end: LineEnd,
+}
+
+test "each line is read by itself, however it begins and ends" (lines: List<Line>) {
   var text = "", expected = List<Text>()
   for index, line in lines {
     // A blank line has a space, so that a CR before it and an LF after it stay two endings.
-    phrase = "m ".repeat(index) + "aa"
+    name = if line.has_name { "a{index}: " } else { "" }
+    phrase = name + "m ".repeat(index) + "aa"
+    text.add("\u{feff}".repeat(line.byte_order_marks))
     text.add(if line.has_phrase { phrase } else { " " })
     if line.has_comment { text.add("# iy") }
     text.add(line.end.text)
@@ -129,4 +139,10 @@ test "each line is read by itself, however it ends" (lines: List<Line>) {
 
   expect parse(text).map(write) == expected
   expect parse("{text}q") fails BadLine { number: lines.size + 1, problem: :unknown_sound("q") }
+}
+
+test "a byte order mark anywhere else in a phrase is refused" {
+  line = "hi: 'hh-ay, _ m!"
+  at = each(1..=line.size)
+  expect parse("ay\n{line[..at]}\u{feff}{line[at..]}") fails BadLine { number: 2, .. }
 }
