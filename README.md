@@ -23,7 +23,8 @@ The second example has the thirty number words and five phrases with blanks. Wit
     ./voicebox say both.rom sum:two:n=205 answer:n=207 --audio sum.wav --jaw sum.csv
 
 ## Writing phrases
-Put one phrase on each line. They're numbered from 1, and `#` starts a comment.
+Put one phrase on each line. They're numbered from 1, and `#` starts a comment. Byte order marks
+at the start of a line are ignored, so files that have them can be joined.
 
     hh-ax 'l-ow, ay ae-m ax ^r-ow b-aa-t!  # Hello, I am a robot!
 

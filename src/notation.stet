@@ -42,9 +42,9 @@ BadLine is Shown {
 // Skips blank lines and comments. A line ends with LF, CR LF or CR.
 pub fn parse(text: Str) -> List<Entry> {
   var parsed = List<Entry>(), names = Set<Text>()
-  with_line_feeds = text.trim_prefix("\u{feff}").replace("\r\n", "\n").replace("\r", "\n")
+  with_line_feeds = text.replace("\r\n", "\n").replace("\r", "\n")
   for index, line in with_line_feeds.lines() {
-    (written, _) = line.cut('#')
+    (written, _) = without_byte_order_marks(line).cut('#')
     if written.is_blank() { continue }
     entry = parse_entry(written) catch problem { fail BadLine { number: index + 1, problem } }
     if entry.name is some(name) and not names.add(name) {
@@ -55,6 +55,13 @@ pub fn parse(text: Str) -> List<Entry> {
   }
 
   parsed
+}
+
+// Joining files puts each one's mark at the start of a line, and an empty file leaves two together.
+fn without_byte_order_marks(line: Str) -> Str {
+  var rest = line
+  while rest.strip_prefix("\u{feff}") is some(after) { rest = after }
+  rest
 }
 
 pub fn parse_entry(line: Str) -> Entry {
