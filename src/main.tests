@@ -591,3 +591,12 @@ test "phrase files with byte order marks can be joined" with scenarios {
       == "hi: hh-ax 'l-ow.  # 1\nzero: 'z-ih r-ow.  # 2\n, hh-m-m,, _,?  # 3\n"
   })
 }
+
+test "both outputs can be thrown away, to time a sentence" with scenarios {
+  with_gapped_hundred(() => {
+    expect run_command("say toy.rom hi --volume 400 --audio /dev/null --jaw /dev/null")
+      == CommandResult { stdout: "7550 samples, 755 ms\n" }
+    expect run_command("say toy.rom hi --audio a.out --jaw a.out")
+      == refusal("the same file is named twice")
+  })
+}
