@@ -600,3 +600,29 @@ test "both outputs can be thrown away, to time a sentence" with scenarios {
       == refusal("the same file is named twice")
   })
 }
+
+test "any two outputs work as each does alone, unless they're one real file" with scenarios {
+  names = ["/dev/null", "sink", "a", "b"]
+  (audio_file, jaw_file) = (each(names), each(names))
+  with_tool(() => {
+    scenarios.main_host().run_function(() => file_details.make_symlink("/dev/null", "sink"))
+    alone = run_say("1")
+    (some(audio), some(jaw_rows)) = outputs() else panic("say wrote them")
+
+    ended = run_command("say toy.rom 1 --audio {audio_file} --jaw {jaw_file}")
+    is_refused = audio_file == jaw_file and audio_file is "a" | "b"
+    expect ended == if is_refused { refusal("the same file is named twice") } else { alone }
+    for name in ["a", "b"] {
+      expect scenarios.read_file_bytes(name)
+        == if is_refused {
+          none
+        } else if name == audio_file {
+          some(audio)
+        } else if name == jaw_file {
+          some(jaw_rows.into_bytes())
+        } else {
+          none
+        }
+    }
+  })
+}
