@@ -89,6 +89,8 @@ nothing, and names the loudest volume that fits. That depends on the phrases and
 never below 100. Said one at a time at the usual pitch, the hundred example phrases all fit at 155,
 and half of them at 230. At 0 the audio is silent, and the jaw still moves.
 
+Either output can be /dev/null. With both, `say` just prints the length, which times a sentence.
+
 The audio is a 16-bit mono WAV file at 10 kHz. The jaw file has a row for every 5 ms:
 
 | Column | Meaning |

@@ -139,7 +139,7 @@ fn say(rom_file: Path, playlist: [Sentence], options: SayOptions) {
 
   // Two names for a new file only turn out to be the same once it exists. An old file was refused
   // above, so this one was made just now.
-  if io.is_same_file(audio_file, jaw_file) {
+  if would_overwrite(audio_file, jaw_file) {
     io.remove(file_details.resolve_link(audio_file))
     fail Refused { message: named_twice }
   }
@@ -157,8 +157,7 @@ fn save_recording(
   audio_file: Path,
   jaw_file: Path,
 ) {
-  // `save_with` drops what's sent to /dev/null, and refuses any other device.
-  if io.stat(audio_file)?.kind == :char_device {
+  if is_device(audio_file) {
     io.save_with(audio_file, _ => save_jaw(session, origins, jaw_file))
     return
   }
@@ -201,8 +200,15 @@ fn unusable(damage: rom.Damaged) -> Refused {
 }
 
 fn refuse_overwrite(kept: Path, out: Path) {
-  if io.is_same_file(kept, out) { fail Refused { message: named_twice } }
+  if would_overwrite(kept, out) { fail Refused { message: named_twice } }
 }
+
+fn would_overwrite(kept: Path, out: Path) -> Bool {
+  io.is_same_file(kept, out) and not is_device(out)
+}
+
+// `save_with` drops what's sent to /dev/null, and refuses any other device.
+fn is_device(path: Path) -> Bool { io.stat(path)?.kind == :char_device }
 
 fn run(command: Command) {
   match command {

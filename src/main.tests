@@ -602,10 +602,9 @@ test "both outputs can be thrown away, to time a sentence" with scenarios {
 }
 
 test "any two outputs work as each does alone, unless they're one real file" with scenarios {
-  names = ["/dev/null", "sink", "a", "b"]
+  names = ["/dev/null", "/dev/./null", "a", "b"]
   (audio_file, jaw_file) = (each(names), each(names))
   with_tool(() => {
-    scenarios.main_host().run_function(() => file_details.make_symlink("/dev/null", "sink"))
     alone = run_say("1")
     (some(audio), some(jaw_rows)) = outputs() else panic("say wrote them")
 

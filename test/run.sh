@@ -45,6 +45,9 @@ grep -q 'only the first 599 of' error
 cmp both.csv only.csv
 cmp both.wav only.wav
 
+# So can both.
+test "$("$PROGRAM" say robot.rom 1 --audio /dev/null --jaw /dev/null)" = "18300 samples, 1830 ms"
+
 # Audio that's thrown away isn't made, so it can't clip.
 "$PROGRAM" say robot.rom 1 --volume 400 --audio /dev/null --jaw loud.csv
 cmp both.csv loud.csv
