@@ -625,3 +625,13 @@ test "any two outputs work as each does alone, unless they're one real file" wit
     }
   })
 }
+
+const to_outputs = "--audio out.wav --jaw out.csv"
+
+test "two runs at once both succeed, and leave one run's files" with scenarios {
+  has_old_files = each(false, true)
+  with_tool(() => {
+    if has_old_files { expect run_say("1+2").exit_code == 0 }
+    scenarios.check_concurrent("say toy.rom 1 {to_outputs}", "say toy.rom 2 {to_outputs}")
+  })
+}
