@@ -1,6 +1,9 @@
 // These tests run the real main on a simulated machine.
 import codec
-import server/scenarios { CommandResult, check_all_or_nothing, read_file, run_command, write_file }
+import server/scenarios {
+  CommandResult, check_all_or_nothing, read_file, run_command, set_disk_fault, start_command,
+  write_file,
+}
 import ./glide { Glider }
 import ./numbers
 import ./phrases { Phrase }
@@ -544,13 +547,13 @@ test "a volume that would clip is refused, and neither file is touched" with sce
   (volume, has_old_files) = (each(loudest + 1, 400), each(false, true))
   with_gapped_hundred(() => {
     if has_old_files { expect run_say("two --volume {volume}").exit_code == 0 }
-    names = scenarios.main_host().run_function(() => io.list_names("."))
+    names = names_on_disk()
     before = outputs()
     expect run_say("{arguments} --volume {volume}") == refusal(
       "the audio would clip at a volume of {volume}, and the loudest that fits is {loudest}"
     )
     expect outputs() == before
-    expect scenarios.main_host().run_function(() => io.list_names(".")) == names
+    expect names_on_disk() == names
     expect run_say("{arguments} --volume {loudest}").exit_code == 0
   })
 }
@@ -633,5 +636,56 @@ test "two runs at once both succeed, and leave one run's files" with scenarios {
   with_tool(() => {
     if has_old_files { expect run_say("1+2").exit_code == 0 }
     scenarios.check_concurrent("say toy.rom 1 {to_outputs}", "say toy.rom 2 {to_outputs}")
+  })
+}
+
+// Every name in the working folder, hidden or not.
+fn names_on_disk() -> List<Text> { scenarios.main_host().run_function(() => io.list_names(".")) }
+
+fn both_files() -> (List<u8>?, List<u8>?) {
+  (scenarios.read_file_bytes("out.wav"), scenarios.read_file_bytes("out.csv"))
+}
+
+test "however runs overlap and name the two files, both files come from one run" with scenarios {
+  has_old_files = each(false, true)
+  commands = [
+    "say toy.rom 1 {to_outputs}",
+    "say toy.rom 2 --audio folder/audio --jaw ./out.csv",
+    "say toy.rom 1+2 " + each(to_outputs, "--audio out.csv --jaw out.wav"),
+  ]
+
+  with_tool(() => {
+    scenarios.main_host().run_function(() => {
+      io.make_folders("folder")
+      file_details.make_symlink("../out.wav", "folder/audio")
+    })
+
+    alone = commands.map(command => (run_command(command).stdout, both_files()))
+    names = names_on_disk()
+    if not has_old_files {
+      for name in ["out.wav", "out.csv"] { scenarios.remove_file(name) }
+    }
+
+    simulate(only: [], () => {
+      runs = commands.map(command => start_command(command))
+      for index, run in runs {
+        expect run.wait_for_exit(10m) == 0 and run.stdout() == alone[index].0 and run.stderr() == ""
+      }
+    })
+
+    expect alone.any(((_, files)) => files == both_files())
+    expect names_on_disk() == names
+  })
+}
+
+test "a run that's held up doesn't hold up one on other files" with scenarios {
+  with_tool(() => {
+    set_disk_fault(:slow(100ms))
+    held = start_command("say toy.rom 1 {to_outputs}")
+    scenarios.wait(50ms + 100ms * each(0..4))
+    held.signal(:stop)
+    expect start_command("say toy.rom 2 --audio b.wav --jaw b.csv").wait_for_exit(10s) == 0
+    held.signal(:cont)
+    expect held.wait_for_exit(10s) == 0
   })
 }
