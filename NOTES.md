@@ -26,6 +26,8 @@
     they always have.
 12. The volume never changes the number of samples, or anything in the jaw file.
 13. Without `--volume`, or at 100, both files are exactly as they were before there was a volume.
+14. Once the runs have ended, the audio and the jaw file come from one run, even after two runs at
+    once on the same two files.
 
 ## Other rules
 - The motor is a position servo that moves at a steady speed, and obeys each command after a fixed
@@ -60,6 +62,8 @@
 - A line of phrases ends with LF, CR LF or CR.
 - A file with no phrases is refused, and so is audio past a WAV file's limit of about 59 hours.
 - No command overwrites its own input. Outputs have to be files or /dev/null, and can't be pipes.
+- A run of `say` waits, silently and for as long as it takes, while another is writing either of its
+  files. Runs that share only one file still each replace it, so the other's partner won't match.
 - If either the audio or the jaw file can't be written, as on a full disk, neither is replaced. They
   take their names one after the other, so a kill, a power cut or a disk fault at that moment can
   leave the new jaw file with the old audio. `say` doesn't exit with 0 then.

@@ -91,6 +91,8 @@ and half of them at 230. At 0 the audio is silent, and the jaw still moves.
 
 Either output can be /dev/null. With both, `say` just prints the length, which times a sentence.
 
+Runs on the same files take turns, so both files come from the last to finish.
+
 The audio is a 16-bit mono WAV file at 10 kHz. The jaw file has a row for every 5 ms:
 
 | Column | Meaning |
@@ -154,8 +156,7 @@ These rules share some gaps:
   doesn't clip before it's scaled are only tested.
 - Working out a vowel's usual length and opening from its stress is only tested.
 - Reading the command line, passing a sentence's pieces on in order, saving the files and wording the
-  errors are only tested. Two runs that write the same files at once can leave one's audio with the
-  other's jaw file.
+  errors are only tested.
 - Apart from the ROM's, the proofs cover the runs that finish, and don't rule out a panic.
 
 src/listener.stet and src/servo.stet say what's expected of the toy, and src/recording_claims.stet
@@ -173,6 +174,7 @@ says what's in the files.
 - `n=` gives the same words as a model does, for every number from 0 to 999999.
 - The first example's ROM, and a performance of it, are the same as before names, blanks and the
   volume, both without `--volume` and at 100.
+- Runs at once on the same two files all succeed, and leave one run's pair and nothing else.
 - If the disk fills up, or the volume would clip, `say` leaves both of its old files as they were.
 - The voice adds no delay: in the built program's audio, a sound after a silence and the burst of a p
   each begin on their own row of the jaw file.

@@ -1,9 +1,8 @@
-// The voicebox command. Only this module touches files.
+// The voicebox command. Only this module and `drafts` touch files.
 import cli
-import file_changes
-import file_details
 import io
 import system
+import ./drafts { NamedTwice }
 import ./entries { Entry }
 import ./glide { Pitch }
 import ./jaw
@@ -15,7 +14,7 @@ import ./rom
 import ./sentences { Sentence }
 import ./sounds { tick_ms }
 import ./toy { Motor }
-import ./utterances { Origin, Unspeakable, Utterance }
+import ./utterances { Unspeakable, Utterance }
 import ./voice { tick_samples }
 import ./volume { Volume }
 
@@ -79,8 +78,6 @@ PackOptions is cli.Cli { out as "-o --out ROM" }
 // The input can be read, but not used.
 data Refused { message: Text }
 
-const named_twice = "the same file is named twice"
-
 fn pack(source: Path, out: Path) {
   refuse_overwrite(source, out)
   text = io.read(source).into_text() else fail Refused { message: "the phrases aren't UTF-8 text" }
@@ -129,48 +126,18 @@ fn say(rom_file: Path, playlist: [Sentence], options: SayOptions) {
     fail Refused { message: "that would be too long for a WAV file" }
   }
 
-  save_recording(
-    session, spoken.origins, options.pitch, options.volume, audio_file, jaw_file,
+  drafts.save_pair(
+    audio_file,
+    jaw_file,
+    add => session.write_audio(options.pitch, options.volume, add),
+    add => session.write_jaw(spoken.origins, add),
   ) catch recording.TooLoud { loudest } {
     fail Refused {
       message: "the audio would clip at a volume of {options.volume}, and the loudest that fits is {loudest}",
     }
   }
 
-  // Two names for a new file only turn out to be the same once it exists. An old file was refused
-  // above, so this one was made just now.
-  if would_overwrite(audio_file, jaw_file) {
-    io.remove(file_details.resolve_link(audio_file))
-    fail Refused { message: named_twice }
-  }
-
   Console.print("{session.ticks * tick_samples} samples, {session.ticks * tick_ms} ms")
-}
-
-// Both files are on the disk in full before either takes its name, so if either can't be written,
-// neither is replaced.
-fn save_recording(
-  session: Recording,
-  origins: [List<Origin>],
-  pitch: Pitch,
-  volume: Volume,
-  audio_file: Path,
-  jaw_file: Path,
-) {
-  if is_device(audio_file) {
-    io.save_with(audio_file, _ => save_jaw(session, origins, jaw_file))
-    return
-  }
-
-  file_changes.save_by_writer(audio_file, audio => {
-    session.write_audio(pitch, volume, bytes => audio.add(bytes))
-    audio.sync()
-    save_jaw(session, origins, jaw_file)
-  })
-}
-
-fn save_jaw(session: Recording, origins: [List<Origin>], jaw_file: Path) {
-  io.save_with(jaw_file, add => session.write_jaw(origins, add))
 }
 
 fn script_for(playlist: [Sentence], cues: [Cue], edit spoken: Repertoire) -> Script {
@@ -200,15 +167,11 @@ fn unusable(damage: rom.Damaged) -> Refused {
 }
 
 fn refuse_overwrite(kept: Path, out: Path) {
-  if would_overwrite(kept, out) { fail Refused { message: named_twice } }
+  // This looks twice, since another run may replace one file and give its inode to the other.
+  if io.is_same_file(kept, out) and io.is_same_file(out, kept) and not drafts.is_device(out) {
+    fail NamedTwice {}
+  }
 }
-
-fn would_overwrite(kept: Path, out: Path) -> Bool {
-  io.is_same_file(kept, out) and not is_device(out)
-}
-
-// `save_with` drops what's sent to /dev/null, and refuses any other device.
-fn is_device(path: Path) -> Bool { io.stat(path)?.kind == :char_device }
 
 fn run(command: Command) {
   match command {
@@ -223,6 +186,7 @@ fn main() -> u8 {
   run(command) catch e {
     return match e {
       Refused(refused) => io.report(1, "voicebox: {system.unquoted_line(refused.message)}")
+      NamedTwice(_) => io.report(1, "voicebox: the same file is named twice")
       Unspeakable(problem) => io.report(1, "voicebox: {system.unquoted_line("{problem}")}")
       io.Error(error) => io.report(2, "voicebox: {error}")
     }
