@@ -690,3 +690,19 @@ test "a run that's held up doesn't hold up one on other files" with scenarios {
     expect held.wait_for_exit(10s) == 0
   })
 }
+
+test "Ctrl-C between the two files' saves doesn't mix them" with scenarios {
+  with_tool(() => {
+    expect run_say("2").exit_code == 0
+    after = outputs()
+    expect run_say("1").exit_code == 0
+    before = outputs()
+
+    set_disk_fault(:slow(100ms))
+    run = start_command("say toy.rom 2 {to_outputs}")
+    while outputs() == before { scenarios.wait(10ms) }
+    run.signal(:int)
+    expect run.wait_for_exit(10s) is not none
+    expect outputs() == after
+  })
+}
