@@ -27,7 +27,7 @@
 12. The volume never changes the number of samples, or anything in the jaw file.
 13. Without `--volume`, or at 100, both files are exactly as they were before there was a volume.
 14. Once the runs have ended, the audio and the jaw file come from one run, even after two runs at
-    once on the same two files.
+    once on the same two files, Ctrl-C or a plain `kill`. Those leave no partly written file either.
 
 ## Other rules
 - The motor is a position servo that moves at a steady speed, and obeys each command after a fixed
@@ -65,5 +65,9 @@
 - A run of `say` waits, silently and for as long as it takes, while another is writing either of its
   files. Runs that share only one file still each replace it, so the other's partner won't match.
 - If either the audio or the jaw file can't be written, as on a full disk, neither is replaced. They
-  take their names one after the other, so a kill, a power cut or a disk fault at that moment can
-  leave the new jaw file with the old audio. `say` doesn't exit with 0 then.
+  take their names one after the other, so `kill -9`, a power cut or a disk fault at that moment can
+  leave the new jaw file with the old audio. `say` doesn't exit with 0 then. Those can also leave a
+  hidden file, until the next run on the same files.
+- SIGHUP, SIGQUIT and SIGXCPU stop a run as cleanly as Ctrl-C does. Any other signal that ends a
+  program, such as SIGUSR1, counts as `kill -9`. One that the run was started to ignore is ignored.
+- A run that's stopped ends by its signal and prints no summary, even if its files are new.

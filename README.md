@@ -91,7 +91,8 @@ and half of them at 230. At 0 the audio is silent, and the jaw still moves.
 
 Either output can be /dev/null. With both, `say` just prints the length, which times a sentence.
 
-Runs on the same files take turns, so both files come from the last to finish.
+Runs on the same files take turns, so both files come from the last to finish. After Ctrl-C or a plain
+`kill` the two are both old or both new, and neither `say` nor `pack` leaves a partly written file.
 
 The audio is a 16-bit mono WAV file at 10 kHz. The jaw file has a row for every 5 ms:
 
@@ -175,6 +176,8 @@ says what's in the files.
 - The first example's ROM, and a performance of it, are the same as before names, blanks and the
   volume, both without `--volume` and at 100.
 - Runs at once on the same two files all succeed, and leave one run's pair and nothing else.
+- A signal at any stage of `say` or `pack` leaves the files all old or all new, and stops a long run
+  promptly.
 - If the disk fills up, or the volume would clip, `say` leaves both of its old files as they were.
 - The voice adds no delay: in the built program's audio, a sound after a silence and the burst of a p
   each begin on their own row of the jaw file.

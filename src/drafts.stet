@@ -6,9 +6,12 @@
 import file_changes
 import file_details
 import io
+import sockets { SignalQueue }
 import system { FileId, OpenFile }
-import tasks
 import unicode
+import ./stopping { Stopped }
+
+const bytes_between_checks = 65536
 
 pub data NamedTwice {}
 
@@ -23,34 +26,37 @@ fn discard(id: FileId) {
 }
 
 // Both files are on the disk in full before either takes its name, so if either can't be written,
-// neither is replaced. One that's /dev/null isn't made at all.
+// or a signal comes first, neither is replaced. One that's /dev/null isn't made at all.
 pub fn save_pair<E>(
   audio_file: Path,
   jaw_file: Path,
-  write_audio: fn(fn([u8]) fails io.Error) fails E | io.Error,
-  write_jaw: fn(fn([u8]) fails io.Error) fails E | io.Error,
+  write_audio: fn(fn([u8]) fails io.Error | Stopped) fails E | io.Error | Stopped,
+  write_jaw: fn(fn([u8]) fails io.Error | Stopped) fails E | io.Error | Stopped,
 ) {
-  (audio, jaw) = take_turn(audio_file, jaw_file)
-  if audio is some(draft) { draft.fill(write_audio) }
-  if jaw is some(draft) { draft.fill(write_jaw) }
+  stopping.holding_signals(signals => {
+    (audio, jaw) = take_turn(audio_file, jaw_file, signals)
+    if audio is some(draft) { draft.fill(signals, write_audio) }
+    if jaw is some(draft) { draft.fill(signals, write_jaw) }
 
-  if take jaw is some(draft) { draft.publish() }
+    // No signal stops the run from here on.
+    if take jaw is some(draft) { draft.publish() }
 
-  // Some names for a new file only turn out to be the same once it exists.
-  if audio is some(draft) and io.is_same_file(audio_file, jaw_file) {
-    io.remove(draft.path)
-    fail NamedTwice {}
-  }
+    // Some names for a new file only turn out to be the same once it exists.
+    if audio is some(draft) and io.is_same_file(audio_file, jaw_file) {
+      io.remove(draft.path)
+      fail NamedTwice {}
+    }
 
-  if take audio is some(draft) { draft.publish() }
+    if take audio is some(draft) { draft.publish() }
+  })
 }
 
 // Holds neither draft while it waits, so runs that want the same files in another order can't wait
 // for each other forever.
-fn take_turn(audio_file: Path, jaw_file: Path) -> (Draft?, Draft?) {
+fn take_turn(audio_file: Path, jaw_file: Path, signals: SignalQueue) -> (Draft?, Draft?) {
   loop {
     { return start_both(audio_file, jaw_file) } catch io.Error { reason: :busy, .. } {}
-    _ = tasks.sleep(1ms * (1 + Random.below(20)))
+    stopping.check(signals, wait: 1ms * (1 + Random.below(20)))
   }
 }
 
@@ -100,11 +106,21 @@ fn Draft.may_be_for(self, output: Path) -> Bool {
     and unicode.name_key(own_name.bytes.utf8_lossy()) == unicode.name_key(name.bytes.utf8_lossy())
 }
 
-fn Draft.fill<E>(self, write: fn(fn([u8]) fails io.Error) fails E | io.Error) {
+fn Draft.fill<E>(
+  self,
+  signals: SignalQueue,
+  write: fn(fn([u8]) fails io.Error | Stopped) fails E | io.Error | Stopped,
+) {
   file_changes.write_from(@file, 0, writer => {
-    write(bytes => writer.add(bytes))
+    write(bytes => {
+      writer.add(bytes)
+      if writer.position() % bytes_between_checks < bytes.size { stopping.check(signals) }
+    })
+
     writer.sync()
   })
+
+  stopping.check(signals)
 }
 
 fn Draft.publish(take self) {

@@ -13,6 +13,7 @@ import ./repertoire { Repertoire }
 import ./rom
 import ./sentences { Sentence }
 import ./sounds { tick_ms }
+import ./stopping { Stopped }
 import ./toy { Motor }
 import ./utterances { Unspeakable, Utterance }
 import ./voice { tick_samples }
@@ -91,7 +92,7 @@ fn pack(source: Path, out: Path) {
   }
 
   // Unlike `save`, this refuses a device such as /dev/stdout, where the summary would join the ROM.
-  io.save_with(out, add => add(image))
+  stopping.holding_signals(_ => io.save_with(out, add => add(image)))
   Console.print(
     "{written.size.with_noun("phrase", "phrases")} in {image.size} of {rom.capacity} bytes"
   )
@@ -131,7 +132,9 @@ fn say(rom_file: Path, playlist: [Sentence], options: SayOptions) {
     jaw_file,
     add => session.write_audio(options.pitch, options.volume, add),
     add => session.write_jaw(spoken.origins, add),
-  ) catch recording.TooLoud { loudest } {
+  ) catch recording.TooLoud(_) {
+    // This can take long, so it comes after the save, where a signal stops it at once.
+    loudest = session.loudest_volume(options.pitch)
     fail Refused {
       message: "the audio would clip at a volume of {options.volume}, and the loudest that fits is {loudest}",
     }
@@ -188,6 +191,10 @@ fn main() -> u8 {
       Refused(refused) => io.report(1, "voicebox: {system.unquoted_line(refused.message)}")
       NamedTwice(_) => io.report(1, "voicebox: the same file is named twice")
       Unspeakable(problem) => io.report(1, "voicebox: {system.unquoted_line("{problem}")}")
+      Stopped(stopped) => {
+        Signals.exit_with_signal(stopped.signal)
+        stopped.signal.exit_code()
+      }
       io.Error(error) => io.report(2, "voicebox: {error}")
     }
   }

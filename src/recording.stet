@@ -20,8 +20,8 @@ const max_ticks = (u32.max_value() - header_size) / (tick_samples * sample_size)
 
 pub data TooLong {}
 
-// The audio would clip at any volume above `loudest`.
-pub data TooLoud { loudest: Volume }
+// The audio would clip.
+pub data TooLoud {}
 
 // Its length is settled here, before any pitch or volume is chosen.
 pub type Recording { phrases: [Phrase], motor: Motor, start: Performance, pub readonly ticks: Size }
@@ -70,7 +70,7 @@ pub fn Recording.write_audio<E>(self, pitch: Pitch, volume: Volume, add: fn([u8]
         is_scaled(bytes.load_le16(2 * done), samples[done], volume)
       }
 
-      level = scaled(sample, volume) else fail TooLoud { loudest: @loudest_volume(pitch) }
+      level = scaled(sample, volume) else fail TooLoud {}
       bytes.store_le16(index * sample_size, u16.wrap(level))
     }
 
@@ -80,7 +80,7 @@ pub fn Recording.write_audio<E>(self, pitch: Pitch, volume: Volume, add: fn([u8]
 }
 
 // The loudest volume at which no sample would clip.
-fn Recording.loudest_volume(self, pitch: Pitch) -> Volume {
+pub fn Recording.loudest_volume(self, pitch: Pitch) -> Volume {
   claim result >= 100 and @fits(pitch, result, @ticks)
   claim result == 400 or not @fits(pitch, result + 1, @ticks)
 

@@ -82,7 +82,8 @@ test "a volume scales the audio exactly, unless that would clip" (
     expect samples_in(recording.audio_bytes(pitch, volume))
       == usual.map(level => level * volume / 100)
   } else {
-    expect recording.audio_bytes(pitch, volume) fails TooLoud { loudest }
+    expect recording.audio_bytes(pitch, volume) fails TooLoud {}
+    expect recording.loudest_volume(pitch) == loudest
   }
 }
 

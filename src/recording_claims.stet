@@ -21,7 +21,7 @@ pub fn Recording.audio_bytes(self, pitch: Pitch, volume: Volume) -> List<u8> {
 
   // A volume is refused only if it would clip, and the one that's offered is the loudest that
   // won't.
-  claim if fails TooLoud { loudest } {
+  claim if fails TooLoud and @loudest_volume(pitch) returns loudest {
     loudest < volume and @fits(pitch, loudest, @ticks) and not @fits(pitch, loudest + 1, @ticks)
   }
 
