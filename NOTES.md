@@ -1,11 +1,7 @@
 # Notes
 
 ## Open questions
-- **What should `say` do at a volume that would clip?** It refuses, with exit code 1, and names the
-  loudest volume that fits. The ticket allows up to 400, but a 16-bit sample can't hold four times
-  most speech, and rule 7 says that the voice never clips. At the usual pitch, all of the hundred
-  example phrases fit at 155, half at 230, and two at 400. The alternatives are to turn such a
-  performance down until it fits, or to give up rule 7 and flatten its peaks, which distorts it.
+None.
 
 ## Rules that must always hold
 1. The jaw is shut from the start to the end of every p, b and m, even around an interruption.
@@ -28,6 +24,7 @@
 13. Without `--volume`, or at 100, both files are exactly as they were before there was a volume.
 14. Once the runs have ended, the audio and the jaw file come from one run, even after two runs at
     once on the same two files, Ctrl-C or a plain `kill`. Those leave no partly written file either.
+15. Whatever `pack` has ever accepted still gives the same ROM, audio and jaw file.
 
 ## Other rules
 - The motor is a position servo that moves at a steady speed, and obeys each command after a fixed
@@ -41,6 +38,7 @@
 - An interruption in the motor's lag before a playlist's phrase sounds takes that phrase's place, so
   `say ROM 1 --interrupt 2@0` never says phrase 1.
 - If two phrases wait for the same syllable to finish, the later is spoken and the earlier dropped.
+- A phrase that an interruption drops gets no warning.
 - The four kilobytes count the whole ROM, with its header and checksum, but not the firmware's fixed
   tables of sounds.
 - An interrupted phrase isn't resumed. The playlist goes on with its next phrase afterward.
@@ -50,6 +48,7 @@
 - An interrupting phrase waits in silence if the jaw is too far open for a p, b or m at its start.
 - Once a phrase has ended and the jaw has shut, 250 ms of silence follow, unless it's interrupted.
 - A syllable may have no vowel, as in `hh-m-m`. The names of sounds can be in either case.
+- A phrase with no vowel has a flat tune.
 - A phrase's name may have spaces before it, and needs none after its colon. It's in lower case only.
 - A phrase's number and an `n=` may have leading zeros, so `n=007` is `seven`. Any run of digits is a
   phrase's number, so one that's too large exits with 1. A piece that couldn't be a name exits with 2.

@@ -74,7 +74,9 @@ or if it has over 4,087 sounds and pauses. Either way, nothing is written or pri
 
 ## Speaking
 `say` speaks its sentences in turn. It exits with 1 if it refuses its input, and with 2 for a
-wrong option or a file that it can't read or write, as the other commands do.
+wrong option or a file that it can't read or write, as the other commands do. Any command exits with
+101 if its standard output can't be written, and `say` and `pack` have saved their files by then. If
+that's a pipe whose reader has gone, as with `| head`, it ends quietly with 141.
 
 | Option | Meaning | Range | Default |
 |-|-|-|-|

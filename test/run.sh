@@ -58,6 +58,13 @@ code=0
 test "$code" -eq 2
 test ! -s printed
 
+# A summary that can't be written has its own exit code, and the files are saved all the same.
+code=0
+"$PROGRAM" say robot.rom 1 --audio full.wav --jaw full.csv > /dev/full 2> error || code=$?
+test "$code" -eq 101
+cmp both.wav full.wav
+cmp both.csv full.csv
+
 # A WAV file can't last a year.
 code=0
 "$PROGRAM" say robot.rom --interrupt 1@31536000000 --audio a.wav --jaw a.csv 2> error || code=$?
