@@ -93,8 +93,9 @@ and half of them at 230. At 0 the audio is silent, and the jaw still moves.
 
 Either output can be /dev/null. With both, `say` just prints the length, which times a sentence.
 
-Runs on the same files take turns, so both files come from the last to finish. After Ctrl-C or a plain
-`kill` the two are both old or both new, and neither `say` nor `pack` leaves a partly written file.
+Runs on the same files take turns, so both files come from the last to finish. After Ctrl-C or a
+plain `kill` the two are both old or both new, and neither `say` nor `pack` leaves a partly written
+file.
 
 The audio is a 16-bit mono WAV file at 10 kHz. The jaw file has a row for every 5 ms:
 
@@ -139,9 +140,9 @@ sentence is one phrase, so what's said here about speaking a phrase holds across
   bits, so never at 100 or below, and the one that's offered is the loudest that fits.
 - **The audio and the jaw file are in step.** Each row says what's commanded, seen and heard in its
   tick, and the 50 samples at that time are what the voice makes of that same tick's sound.
-- **A ROM gives back exactly the phrases that were packed,** with their names and blanks, so long as no
-  name is repeated. Phrases are refused for their size only if they need more than 4,096 bytes, and
-  no ROM is larger.
+- **A ROM gives back exactly the phrases that were packed,** with their names and blanks, so long as
+  there's at least one and no name is repeated. Phrases are refused for their size only if they need
+  more than 4,096 bytes, and no ROM is larger.
 - **A damaged ROM is refused.** This is proved for a wrong checksum, a repeated name, no phrases, and
   bytes that don't read as phrases. No bytes can crash the unpacker. Which names are allowed, and
   where a vowel, a pause or a blank may stand, are only tested.
@@ -159,7 +160,7 @@ These rules share some gaps:
   doesn't clip before it's scaled are only tested.
 - Working out a vowel's usual length and opening from its stress is only tested.
 - Reading the command line, passing a sentence's pieces on in order, saving the files and wording the
-  errors are only tested.
+  errors, such as putting the loudest volume in one, are only tested.
 - Apart from the ROM's, the proofs cover the runs that finish, and don't rule out a panic.
 
 src/listener.stet and src/servo.stet say what's expected of the toy, and src/recording_claims.stet
@@ -169,8 +170,8 @@ says what's in the files.
 - Reading phrases from text, turning the command line into a script, a motor and a volume, saving
   the files, and the format's fields in the WAV header.
 - A ROM is accepted exactly if `pack` could have written it, and then its listing packs to the same
-  bytes. That's tried on short ROMs and phrase files made in every way from a few pieces, and on every
-  change of one byte in a longer ROM.
+  bytes. That's tried on short ROMs and phrase files made in every way from a few pieces, and on
+  every change of one byte in a longer ROM.
 - In the built program, random sentences have the same audio and jaw movements as their sounds on one
   line, with four motors and pitches and with interruptions. Their `phrase` and `frame` columns match
   a model. It's proved only that the place that's named holds that same sound.
