@@ -9,11 +9,12 @@ import io
 import sockets { SignalQueue }
 import system { FileId, OpenFile }
 import unicode
+import ./refusals { Refused }
 import ./stopping { Stopped }
 
 const bytes_between_checks = 65536
 
-pub data NamedTwice {}
+pub fn named_twice() -> Refused { Refused { message: "the same file is named twice" } }
 
 data GivenUp {}
 
@@ -44,7 +45,7 @@ pub fn save_pair<E>(
     // Some names for a new file only turn out to be the same once it exists.
     if audio is some(draft) and io.is_same_file(audio_file, jaw_file) {
       io.remove(draft.path)
-      fail NamedTwice {}
+      fail named_twice()
     }
 
     if take audio is some(draft) { draft.publish() }
@@ -65,7 +66,7 @@ fn start_both(audio_file: Path, jaw_file: Path) -> (Draft?, Draft?) {
   jaw = start(jaw_file) catch io.Error(error) {
     // This run mustn't wait for itself.
     if error.reason is :busy and audio is some(draft) and draft.may_be_for(jaw_file) {
-      fail NamedTwice {}
+      fail named_twice()
     }
 
     fail error

@@ -2,13 +2,15 @@
 import cli
 import io
 import system
-import ./drafts { NamedTwice }
+import ./drafts
 import ./entries { Entry }
 import ./glide { Pitch }
 import ./jaw
 import ./notation
 import ./performance { Interruption, Script }
+import ./phrases { Phrase }
 import ./recording { Recording }
+import ./refusals { Refused }
 import ./repertoire { Repertoire }
 import ./rom
 import ./sentences { Sentence }
@@ -76,9 +78,6 @@ SayOptions is cli.Cli {
 
 PackOptions is cli.Cli { out as "-o --out ROM" }
 
-// The input can be read, but not used.
-data Refused { message: Text }
-
 fn pack(source: Path, out: Path) {
   refuse_overwrite(source, out)
   text = io.read(source).into_text() else fail Refused { message: "the phrases aren't UTF-8 text" }
@@ -107,10 +106,15 @@ fn list(rom_file: Path, asked: [Sentence]) {
 
   // Nothing is printed unless every sentence can be put together. That's quick, so it's done twice
   // rather than keep them all.
-  for sentence in asked { _ = Utterance(stored, sentence) }
+  for sentence in asked { _ = phrase_for(stored, sentence) }
   for sentence in asked {
-    Console.print(notation.write_phrase(Utterance(stored, sentence).phrase))
+    Console.print(notation.write_phrase(phrase_for(stored, sentence)))
   }
+}
+
+fn phrase_for(stored: [Entry], sentence: Sentence) -> Phrase {
+  utterance = Utterance(stored, sentence) catch problem { fail Refused { message: "{problem}" } }
+  utterance.phrase
 }
 
 fn say(rom_file: Path, playlist: [Sentence], options: SayOptions) {
@@ -121,7 +125,10 @@ fn say(rom_file: Path, playlist: [Sentence], options: SayOptions) {
 
   stored = load(rom_file)
   var spoken = Repertoire(stored)
-  script = script_for(playlist, options.interrupt, edit spoken)
+  script = script_for(playlist, options.interrupt, edit spoken) catch Unspeakable(problem) {
+    fail Refused { message: "{problem}" }
+  }
+
   motor = Motor { travel: options.jaw_travel / tick_ms, lag: options.jaw_lag / tick_ms }
   session = Recording(spoken.phrases, motor, script) catch _ {
     fail Refused { message: "that would be too long for a WAV file" }
@@ -172,7 +179,7 @@ fn unusable(damage: rom.Damaged) -> Refused {
 fn refuse_overwrite(kept: Path, out: Path) {
   // This looks twice, since another run may replace one file and give its inode to the other.
   if io.is_same_file(kept, out) and io.is_same_file(out, kept) and not drafts.is_device(out) {
-    fail NamedTwice {}
+    fail drafts.named_twice()
   }
 }
 
@@ -189,8 +196,6 @@ fn main() -> u8 {
   run(command) catch e {
     return match e {
       Refused(refused) => io.report(1, "voicebox: {system.unquoted_line(refused.message)}")
-      NamedTwice(_) => io.report(1, "voicebox: the same file is named twice")
-      Unspeakable(problem) => io.report(1, "voicebox: {system.unquoted_line("{problem}")}")
       Stopped(stopped) => {
         Signals.exit_with_signal(stopped.signal)
         stopped.signal.exit_code()
