@@ -320,6 +320,16 @@ test "a file that's named twice is left as it was, however it's spelled" with sc
   })
 }
 
+test "two new names that the disk takes for one leave no file, even if their drafts differ"
+    with scenarios {
+  with_tool(() => {
+    scenarios.main_host().edit_disk(disk => { disk.ignores_case = true })
+    names = names_on_disk()
+    expect run_command("say toy.rom 1 --audio é --jaw É") == refusal("the same file is named twice")
+    expect names_on_disk() == names
+  })
+}
+
 // The audio and the jaw file, as they are on the disk.
 fn outputs() -> (List<u8>?, Text?) { (scenarios.read_file_bytes("out.wav"), read_file("out.csv")) }
 
