@@ -1,11 +1,11 @@
-// The voicebox command. Only this module and `drafts` touch files.
+// The voicebox command. It reads its input here, and writes its files through `saving`.
 import cli
 import io
 import system
-import ./drafts
 import ./entries { Entry }
 import ./glide { Pitch }
 import ./jaw
+import ./named_twice
 import ./notation
 import ./performance { Interruption, Script }
 import ./phrases { Phrase }
@@ -13,6 +13,7 @@ import ./recording { Recording }
 import ./refusals { Refused }
 import ./repertoire { Repertoire }
 import ./rom
+import ./saving
 import ./sentences { Sentence }
 import ./sounds { tick_ms }
 import ./stopping { Stopped }
@@ -79,7 +80,7 @@ SayOptions is cli.Cli {
 PackOptions is cli.Cli { out as "-o --out ROM" }
 
 fn pack(source: Path, out: Path) {
-  refuse_overwrite(source, out)
+  named_twice.check_existing_files(source, out)
   text = io.read(source).into_text() else fail Refused { message: "the phrases aren't UTF-8 text" }
   written = notation.parse(text) catch notation.BadLine(bad) { fail Refused { message: "{bad}" } }
 
@@ -90,8 +91,7 @@ fn pack(source: Path, out: Path) {
     }
   }
 
-  // Unlike `save`, this refuses a device such as /dev/stdout, where the summary would join the ROM.
-  stopping.holding_signals(_ => io.save_with(out, add => add(image)))
+  saving.save_rom(out, image)
   Console.print(
     "{written.size.with_noun("phrase", "phrases")} in {image.size} of {rom.capacity} bytes"
   )
@@ -119,9 +119,9 @@ fn phrase_for(stored: [Entry], sentence: Sentence) -> Phrase {
 
 fn say(rom_file: Path, playlist: [Sentence], options: SayOptions) {
   (audio_file, jaw_file) = (options.audio.path(), options.jaw.path())
-  refuse_overwrite(rom_file, audio_file)
-  refuse_overwrite(rom_file, jaw_file)
-  refuse_overwrite(audio_file, jaw_file)
+  named_twice.check_existing_files(rom_file, audio_file)
+  named_twice.check_existing_files(rom_file, jaw_file)
+  named_twice.check_existing_files(audio_file, jaw_file)
 
   stored = load(rom_file)
   var spoken = Repertoire(stored)
@@ -134,7 +134,7 @@ fn say(rom_file: Path, playlist: [Sentence], options: SayOptions) {
     fail Refused { message: "that would be too long for a WAV file" }
   }
 
-  drafts.save_pair(
+  saving.save_pair(
     audio_file,
     jaw_file,
     add => session.write_audio(options.pitch, options.volume, add),
@@ -174,13 +174,6 @@ fn load(rom_file: Path) -> List<Entry> {
 
 fn unusable(damage: rom.Damaged) -> Refused {
   Refused { message: "can't use the ROM: {damage.message}" }
-}
-
-fn refuse_overwrite(kept: Path, out: Path) {
-  // This looks twice, since another run may replace one file and give its inode to the other.
-  if io.is_same_file(kept, out) and io.is_same_file(out, kept) and not drafts.is_device(out) {
-    fail drafts.named_twice()
-  }
 }
 
 fn run(command: Command) {
