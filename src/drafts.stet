@@ -8,6 +8,7 @@ import system { FileId, OpenFile }
 import unicode
 import ./stopping { Stopped }
 
+// Looking for a signal after every row or tick would slow a long run.
 const bytes_between_checks = 65536
 
 // It's removed when it's dropped, unless it has been published.
@@ -29,7 +30,7 @@ pub fn start(output: Path) -> Draft? {
   if classify(output) == :dev_null { return none }
 
   (path, folder, name) = locate(output)
-  match Disk.draft_in_turn(folder, name.bytes, :writable, none) {
+  match Disk.draft_in_turn(folder, name.bytes, :writable, mode: none) {
     :ok(file) => Draft {
       output,
       path,
@@ -80,7 +81,7 @@ pub fn Draft.fill<E>(
   file_changes.write_from(@file, 0, writer => {
     write(bytes => {
       writer.add(bytes)
-      if writer.position() % bytes_between_checks < bytes.size { stopping.check(signals) }
+      if is_check_due(writer.position(), bytes.size) { stopping.check(signals) }
     })
 
     writer.sync()
@@ -89,8 +90,13 @@ pub fn Draft.fill<E>(
   stopping.check(signals)
 }
 
+// Whether the bytes that were just `added` took the file to a multiple of `bytes_between_checks`,
+// or past one.
+fn is_check_due(file_size: Int, added: Int) -> Bool { file_size % bytes_between_checks < added }
+
 pub fn Draft.publish(take self) {
-  match Disk.publish(@file.handle, false, false) {
+  // Nothing cancels a save, and the file isn't written again, so it can be closed first.
+  match Disk.publish(@file.handle, even_if_canceled: false, stays_open: false) {
     :done => {}
     :failed(reason) => fail @file.error(reason)
     else => fail @file.error(:other)

@@ -6,6 +6,10 @@ import unix { SignalKind }
 
 const stop_signals: [SignalKind] = [:int, :term, :hup, :quit, :xcpu]
 
+// How long `Signals.catch` lets the program live after a signal. It only has to outlast the moment
+// for which `heeded_signals` catches them.
+const grace_ms = 5000
+
 // The program should now end by this signal.
 pub data Stopped { signal: SignalKind }
 
@@ -30,7 +34,10 @@ pub fn check(signals: SignalQueue, wait: Duration = 0s) {
 // Leaves out any that the program was started to ignore, as a script's background job ignores
 // Ctrl-C. `receive_signals` would catch them, and only `Signals.catch` says which they are.
 fn heeded_signals() -> List<SignalKind> {
-  :held(level, heeded) = Signals.catch(stop_signals, false, 5000) else return stop_signals
-  if Signals.release(level, false) is some(signal) { fail Stopped { signal } }
+  // This only asks, so it releases them at once. One that comes in between isn't muted, and stops
+  // the run in the usual way.
+  :held(level, heeded) =
+    Signals.catch(stop_signals, mutes: false, ms: grace_ms) else return stop_signals
+  if Signals.release(level, failed: false) is some(signal) { fail Stopped { signal } }
   heeded
 }
