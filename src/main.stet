@@ -83,14 +83,7 @@ fn pack(source: Path, out: Path) {
   named_twice.check_existing_files(source, out)
   text = io.read(source).into_text() else fail Refused { message: "the phrases aren't UTF-8 text" }
   written = notation.parse(text) catch notation.BadLine(bad) { fail Refused { message: "{bad}" } }
-
-  if written.is_empty() { fail Refused { message: "there are no phrases to pack" } }
-  image = rom.pack(written) catch too_large {
-    fail Refused {
-      message: "only the first {too_large.fitting} of {written.size} phrases fit in {rom.capacity} bytes",
-    }
-  }
-
+  image = rom.pack(written) catch problem { fail Refused { message: "{problem}" } }
   saving.save_rom(out, image)
   Console.print(
     "{written.size.with_noun("phrase", "phrases")} in {image.size} of {rom.capacity} bytes"

@@ -29,8 +29,17 @@ const ending_code = sound_codes - 1
 const blank_byte: u8 = 0x7e
 const name_end: u8 = 0x3e
 
-// `fitting` is how many of the phrases there was room for.
-pub data TooLarge { fitting: Int }
+pub type Unpackable = no_phrases | too_large(fitting: Int, given: Int)
+
+pub Unpackable is Shown {
+  fn text(self) -> Text {
+    match self {
+      :no_phrases => "there are no phrases to pack"
+      :too_large(fitting, given) =>
+        "only the first {fitting} of {given} phrases fit in {capacity} bytes"
+    }
+  }
+}
 
 pub table Damaged | message: Str {
   not_a_rom       | "it isn't a voice box ROM"
@@ -41,11 +50,13 @@ pub table Damaged | message: Str {
 }
 
 pub fn pack(stored: [Entry]) -> List<u8> {
-  // A ROM takes 8 bytes besides its phrases. It's refused only past 4,096.
+  // A ROM takes 8 bytes besides its phrases. It's refused only past 4,096, or if there are none.
   spec size = 8 + stored.sum(cost)
-  claim fails == (size > 4096)
+  claim fails == (stored.is_empty() or size > 4096)
   claim if succeeds { result.size == size }
   claim if succeeds { holds(result, stored) and is_sealed(result) }
+
+  if stored.is_empty() { fail Unpackable.no_phrases }
 
   var image = copy magic.bytes
   for index, entry in stored {
@@ -54,7 +65,7 @@ pub fn pack(stored: [Entry]) -> List<u8> {
 
     name_size = if entry.name is some(name) { name.size + 1 } else { 0 }
     if image.size + name_size + entry.slots.size + 1 + checksum_size > capacity {
-      fail TooLarge { fitting: index }
+      fail Unpackable.too_large(index, stored.size)
     }
 
     if entry.name is some(name) {
@@ -77,17 +88,13 @@ spec fn cost(entry: Entry) -> Int {
 }
 
 pub fn unpack(image: [u8]) -> List<Entry> {
-  // A ROM is accepted exactly if it's what one or more phrases with different names would be packed
-  // as.
+  // A ROM is accepted exactly if it's what some phrases with different names would be packed as.
   claim if succeeds {
-    is_sealed(image) and holds(image, result) and result.size > 0 and not has_repeated_name(result)
+    is_sealed(image) and holds(image, result) and not has_repeated_name(result)
   }
 
   claim every stored: List<Entry> {
-    if is_sealed(image)
-        and holds(image, stored)
-        and stored.size > 0
-        and not has_repeated_name(stored) {
+    if is_sealed(image) and holds(image, stored) and not has_repeated_name(stored) {
       succeeds and result == stored
     }
   }
@@ -204,13 +211,14 @@ fn ending_from(byte: u8) -> Ending? {
 
 // The toy says what was written.
 pub proof fn unpacking_undoes_packing(stored: [Entry]) {
-  require stored.sum(cost) <= capacity - 8, stored.size > 0, not has_repeated_name(stored)
+  require not has_repeated_name(stored)
 
-  claim unpack(pack(stored)) == stored
+  claim if pack(stored) returns image { unpack(image) == stored }
 }
 
+// Every ROM has a phrase, between its first four bytes and its last four.
 spec fn holds(image: [u8], stored: [Entry]) -> Bool {
-  image.size >= 8 and image[4..image.size - 4] == bytes_of(stored)
+  stored.size > 0 and image.size >= 8 and image[4..image.size - 4] == bytes_of(stored)
 }
 
 spec fn bytes_of(stored: [Entry]) -> [u8] {

@@ -38,7 +38,9 @@ test "the sounds keep their codes" {
       + "hh f v th dh s z sh zh p b t d k g ch jh"
 }
 
-test "unpacking undoes packing" (generated: List<(Spelling?, Sample, List<Bool>)>) {
+type Drawn = List<(Spelling?, Sample, List<Bool>)> where it.size > 0
+
+test "unpacking undoes packing" (generated: Drawn) {
   var packed = List<Entry>()
   for (spelling, sample, marks) in generated.first_items(200) {
     name = spelling?.name()
@@ -47,25 +49,26 @@ test "unpacking undoes packing" (generated: List<(Spelling?, Sample, List<Bool>)
   }
 
   // So many long names may not fit.
-  _ = pack(packed) catch too_large { packed.truncate(too_large.fitting) }
-  if packed.is_empty() {
-    expect unpack(pack(packed)) fails Damaged.no_phrases
-  } else {
-    expect unpack(pack(packed)) == packed
-  }
+  _ = pack(packed) catch :too_large(fitting, _) { packed.truncate(fitting) }
+  expect unpack(pack(packed)) == packed
+}
+
+test "a ROM with no phrases is neither written nor read" {
+  expect pack([]) fails Unpackable.no_phrases
+  expect unpack(with_checksum("VBX1")) fails Damaged.no_phrases
 }
 
 test "a ROM can be filled to its last byte, and no further" {
   hundred = List.filled(100, phrase_of_size(39))
   full = hundred + [phrase_of_size(87)]
   expect pack(full).size == 4096 and unpack(pack(full)) == full
-  expect pack(hundred + [phrase_of_size(88)]) fails TooLarge { fitting: 100 }
+  expect pack(hundred + [phrase_of_size(88)]) fails :too_large(100, 101)
 }
 
 test "a name counts toward the ROM's size" {
   fitting = notation.parse("abc: " + "aa ".repeat(4083))
   expect pack(fitting).size == 4096 and unpack(pack(fitting)) == fitting
-  expect pack(notation.parse("abcd: " + "aa ".repeat(4083))) fails TooLarge { fitting: 0 }
+  expect pack(notation.parse("abcd: " + "aa ".repeat(4083))) fails :too_large(0, 1)
 }
 
 test "a ROM with any bit flipped, or cut short anywhere, is refused" {
@@ -121,8 +124,7 @@ fn strings_of(pieces: [List<u8>], most: Int) -> List<List<u8>> {
 
 // What the command packs a phrase file as, unless it refuses it.
 fn packed_from(text: Str) -> List<u8>? {
-  written = notation.parse(text) catch _ { return none }
-  if written.is_empty() { none } else { pack(written) }
+  pack(notation.parse(text)) catch _ { return none }
 }
 
 fn expect_refused_or_packable(body: [u8]) {
