@@ -5,10 +5,10 @@ import ./voice { Voice }
 
 // The controls for each tick of a phrase, with the sound that it's part of.
 fn controls_of(phrase: Phrase, pitch: Pitch = 100) -> List<(Sound, Controls)> {
-  rom: List<Phrase> = [phrase]
-  var glider = Glider(rom), found = List<(Sound, Controls)>()
+  phrases: List<Phrase> = [phrase]
+  var glider = Glider(phrases), found = List<(Sound, Controls)>()
   script = Script { playlist: [0], interruptions: [] }
-  var show = Performance(rom, Motor { travel: 20, lag: 0 }, script)
+  var show = Performance(phrases, Motor { travel: 20, lag: 0 }, script)
   while not show.is_over() {
     tick = show.tick()
     controls = glider.controls(tick.beat.note, pitch)

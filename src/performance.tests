@@ -3,14 +3,14 @@ import ./samples { phrases_in }
 // Each phrase that's heard, with the millisecond at which it starts, and then the time at the end.
 fn timeline(playlist: [Size], interruptions: [(Size, Size)]) -> Text {
   // These last 310 and 240 ms, and leave the jaw shut.
-  rom = phrases_in("'aa-m\nm m m")
+  phrases = phrases_in("'aa-m\nm m m")
   script = Script {
     playlist,
     interruptions: interruptions.map(((phrase, at_ms)) => Interruption { phrase, at_ms }),
   }
 
   var text = "", now_ms = 0
-  var show = Performance(rom, Motor { travel: 10, lag: 4 }, script)
+  var show = Performance(phrases, Motor { travel: 10, lag: 4 }, script)
   while not show.is_over() {
     tick = show.tick()
     if tick.beat.note is some(note) and note.index == 0 and note.elapsed == 0 {

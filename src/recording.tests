@@ -21,8 +21,8 @@ test "the header is that of a mono, 16-bit WAV file at 10 kHz" {
 }
 
 test "a row has the command that's sent, and what's seen and heard" {
-  rom = phrases_in("'aa-m")
-  text = jaw_rows(Recording(rom, Motor { travel: 3, lag: 1 }, first_phrase))
+  phrases = phrases_in("'aa-m")
+  text = jaw_rows(Recording(phrases, Motor { travel: 3, lag: 1 }, first_phrase))
   rows = text.lines()
   expect rows[..6] == [
     "ms,command,position,phrase,frame,sound",
@@ -50,13 +50,13 @@ test "the pitch doesn't change the number of samples" (
   low: Pitch,
   high: Pitch,
 ) {
-  rom = [sample.phrase()] + phrases_in("'m-aa")
+  phrases = [sample.phrase()] + phrases_in("'m-aa")
   script = Script {
     playlist: [0],
     interruptions: [performance.Interruption { phrase: 1, at_ms: 4 * Int(interrupt_ms) }],
   }
 
-  recording = Recording(rom, motor, script)
+  recording = Recording(phrases, motor, script)
   (first, second) = (recording.audio_bytes(low, 100), recording.audio_bytes(high, 100))
   expect first.size == second.size and (first == second) == (low == high)
   expect first.size == 44 + first.load_le32(40)
@@ -69,8 +69,8 @@ test "a volume scales the audio exactly, unless that would clip" (
   pitch: Pitch,
   volume: Volume,
 ) {
-  rom = [sample.phrase()]
-  recording = Recording(rom, motor, first_phrase)
+  phrases = [sample.phrase()]
+  recording = Recording(phrases, motor, first_phrase)
   usual = samples_in(recording.audio_bytes(pitch, 100))
   (low, high) = (usual.min() else 0, usual.max() else 0)
   loudest = List

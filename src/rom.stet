@@ -44,7 +44,7 @@ pub Unpackable is Shown {
 pub table Damaged | message: Str {
   not_a_rom       | "it isn't a voice box ROM"
   checksum        | "its checksum is wrong, so it's damaged"
-  bad_frame       | "it has a frame or a name that makes no sense"
+  bad_phrase      | "it has a frame or a name that makes no sense"
   no_phrases      | "it has no phrases"
   repeated_name   | "two of its phrases have the same name"
 }
@@ -104,7 +104,7 @@ pub fn unpack(image: [u8]) -> List<Entry> {
 
   end = image.size - checksum_size
   if image.load_le32(end) != crc.crc32(0, image[..end]) { fail Damaged.checksum }
-  stored = read_entries(image[magic.size..end]) else fail Damaged.bad_frame
+  stored = read_entries(image[magic.size..end]) else fail Damaged.bad_phrase
   if stored.is_empty() { fail Damaged.no_phrases }
   if has_repeated_name(stored) { fail Damaged.repeated_name }
   stored

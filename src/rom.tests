@@ -90,23 +90,23 @@ test "a ROM with any bit flipped, or cut short anywhere, is refused" {
 test "a right checksum doesn't excuse impossible frames" {
   // An unknown sound, an unknown ending, no ending, no frames, and no start to the first syllable.
   frames: List<u8> = each([0x40 + 41, 0x3f], [0x41, 0xff], [0x41], [0x3f], [0x01, 0x3f])
-  expect unpack(with_checksum(concat(["VBX1", frames]))) fails Damaged.bad_frame
+  expect unpack(with_checksum(concat(["VBX1", frames]))) fails Damaged.bad_phrase
 }
 
 test "a right checksum doesn't excuse a blank within a syllable, or a stressed one" {
   slots: List<u8> = each([0x41, 0x7e, 0x01], [0x7e, 0x01], [0xbe], [0xfe])
-  expect unpack(with_checksum(concat(["VBX1", slots, [0x3f]]))) fails Damaged.bad_frame
+  expect unpack(with_checksum(concat(["VBX1", slots, [0x3f]]))) fails Damaged.bad_phrase
 }
 
 fn named(name: [u8]) -> List<u8> { concat([name, [0x3e, 0x41, 0x3f]]) }
 
 test "a right checksum doesn't excuse a bad or repeated name" {
   for name in ["", "A", "2", "_", "a b", "é", "seventeen_letters", "a\u{3e}b"] {
-    expect unpack(with_checksum(concat(["VBX1", named(name)]))) fails Damaged.bad_frame
+    expect unpack(with_checksum(concat(["VBX1", named(name)]))) fails Damaged.bad_phrase
   }
 
-  expect unpack(with_checksum(concat(["VBX1", named([0x61, 0xe1])]))) fails Damaged.bad_frame
-  expect unpack(with_checksum(concat(["VBX1a", [0x3e, 0x3f]]))) fails Damaged.bad_frame
+  expect unpack(with_checksum(concat(["VBX1", named([0x61, 0xe1])]))) fails Damaged.bad_phrase
+  expect unpack(with_checksum(concat(["VBX1a", [0x3e, 0x3f]]))) fails Damaged.bad_phrase
   expect unpack(with_checksum(concat([
     "VBX1",
     named("a"),

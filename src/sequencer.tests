@@ -1,8 +1,8 @@
 import ./samples { Sample, phrase_in }
 
 fn play(phrase: Phrase, travel: Travel) -> List<Beat> {
-  rom: List<Phrase> = [phrase]
-  var sequencer = Sequencer(rom, travel), beats = List<Beat>()
+  phrases: List<Phrase> = [phrase]
+  var sequencer = Sequencer(phrases, travel), beats = List<Beat>()
   sequencer.request(0)
   while not sequencer.is_idle() { beats.push(sequencer.tick()) }
   beats

@@ -1,8 +1,8 @@
 import ./samples { Sample, phrases_in }
 
 // Makes each request after running for its number of ticks, and then runs until the toy is idle.
-fn run(rom: [Phrase], motor: Motor, requests: [(Int, Size)]) -> List<Tick> {
-  var toy = Toy(rom, motor), ticks = List<Tick>()
+fn run(phrases: [Phrase], motor: Motor, requests: [(Int, Size)]) -> List<Tick> {
+  var toy = Toy(phrases, motor), ticks = List<Tick>()
   for (wait, phrase) in requests {
     for _ in 0..wait { ticks.push(toy.tick()) }
     toy.request(phrase)
@@ -74,8 +74,8 @@ test "a motor that's fed the commands is shut for every p, b and m" (
   motor: Motor,
   requests: Requests,
 ) {
-  rom = [first.phrase(), second.phrase()] + phrases_in("^m-aa ^aa-m-p b-ay\n's-p-ay ^aa")
-  ticks = run(rom, motor, requests.map(((wait, phrase)) => (Int(wait), phrase)))
+  phrases = [first.phrase(), second.phrase()] + phrases_in("^m-aa ^aa-m-p b-ay\n's-p-ay ^aa")
+  ticks = run(phrases, motor, requests.map(((wait, phrase)) => (Int(wait), phrase)))
 
   var position = 0
   for at, tick in ticks {
@@ -92,8 +92,8 @@ test "a motor that's fed the commands is shut for every p, b and m" (
 
 test "whenever it's interrupted, a phrase is unchanged up to the end of that syllable" {
   motor = Motor { travel: each(1, 20, 60), lag: each(0, 4, 50) }
-  rom = phrases_in("^m-aa ax 'b-ih-g, s-m-ay-l\n's-iy")
-  alone = run(rom, motor, [(0, 0)]).map(tick => tick.beat.note)
+  phrases = phrases_in("^m-aa ax 'b-ih-g, s-m-ay-l\n's-iy")
+  alone = run(phrases, motor, [(0, 0)]).map(tick => tick.beat.note)
 
   for asked in 0..alone.size {
     var end = asked
@@ -102,7 +102,7 @@ test "whenever it's interrupted, a phrase is unchanged up to the end of that syl
       end += 1
     }
 
-    notes = run(rom, motor, [(0, 0), (asked, 1)]).map(tick => tick.beat.note)
+    notes = run(phrases, motor, [(0, 0), (asked, 1)]).map(tick => tick.beat.note)
     start = max(end, asked + motor.lag)
     expect notes[..end] == alone[..end]
     expect notes[end..start].all(note => note is none)
