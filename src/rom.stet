@@ -29,6 +29,10 @@ const ending_code = sound_codes - 1
 const blank_byte: u8 = 0x7e
 const name_end: u8 = 0x3e
 
+// The most frames and blanks that a phrase can have. It then fills a ROM, with one byte for its
+// ending.
+pub const max_slots = capacity - magic.size - checksum_size - 1
+
 pub type Unpackable = no_phrases | too_large(fitting: Int, given: Int)
 
 pub Unpackable is Shown {

@@ -5,10 +5,11 @@
 import ./entries { Entry, Slot }
 import ./numbers { Word }
 import ./phrases { Frame, Phrase }
+import ./rom
 import ./sentences { Piece, Sentence }
 
-// The most that one packed phrase can have.
-const max_frames = 4087
+// A sentence can be as long as the longest phrase that could be packed.
+const max_frames = rom.max_slots
 
 // A stored phrase's position in the ROM, and a frame's position in that phrase, where a blank
 // counts as a frame. There's one for each frame of each sentence, so they're kept small.
