@@ -89,25 +89,15 @@ fn sounded(
   (next_glider, next_speaker, samples)
 }
 
-pub proof fn pitch_never_changes_length(
-  recording: Recording,
-  first: Pitch,
-  second: Pitch,
-  volume: Volume,
-) {
-  claim if recording.audio_bytes(first, volume) returns one {
-    if recording.audio_bytes(second, volume) returns other { one.size == other.size }
-  }
-}
-
-pub proof fn volume_never_changes_length(
+pub proof fn pitch_and_volume_never_change_length(
   recording: Recording,
   pitch: Pitch,
-  first: Volume,
-  second: Volume,
+  volume: Volume,
+  other_pitch: Pitch,
+  other_volume: Volume,
 ) {
-  claim if recording.audio_bytes(pitch, first) returns one {
-    if recording.audio_bytes(pitch, second) returns other { one.size == other.size }
+  claim if recording.audio_bytes(pitch, volume) returns one {
+    if recording.audio_bytes(other_pitch, other_volume) returns other { one.size == other.size }
   }
 }
 

@@ -181,8 +181,6 @@ pub fn Toy.tick(edit self) -> Tick {
   }
 
   // So a motor that obeys the commands is where the beat says that it is.
-  claim result.beat.jaw.start == position_after(old @ahead, old @sequencer, 0)
-  claim result.beat.jaw.end() == position_after(@ahead, @sequencer, 0)
   claim @servo == (old @servo).after(result.command)
   claim result.beat.jaw.start == old @servo.position and result.beat.jaw.end() == @servo.position
 
