@@ -2,6 +2,8 @@
 //
 // The sequencer runs ahead by the motor's lag. Each of its beats goes to the motor at once, and to
 // the voice when the motor acts on it.
+part toy_proofs
+
 import ./jaw { Position, Travel, shut }
 import ./listener { Listener, Request, agrees_on_syllables, goes_on, is_first, is_syllable_over }
 import ./phrases { Phrase }
@@ -124,37 +126,15 @@ pub fn Toy.request(edit self, phrase: Size) {
   // The sequencer may be past that syllable already. Its sounds from there on can be taken back,
   // but the commands that the motor has been sent can't.
   kept = ticks_to_break(@ahead)
-  spec (phrases, listeners, ahead) = (@sequencer.phrases, @listeners, @ahead)
-  prove every at in 0..kept {
-    not is_syllable_over(phrases, listeners[at].heard)
-      and goes_on(phrases, listeners[at].heard, ahead[at].note)
-      and ahead[at].note is some(note)
-      and not is_first(note)
-  } by {
-    agrees_on_syllables(listeners[at], phrases, @sequencer.travel, ahead[at])
-  }
-
-  prove if kept < ahead.size { is_syllable_over(phrases, listeners[kept].heard) } by {
-    agrees_on_syllables(listeners[kept], phrases, @sequencer.travel, ahead[kept])
-  }
-
-  prove every at in 0..ahead.size { listeners[at + 1].heard == ahead[at].note }
-
   for at in kept..@ahead.size { @ahead.set(at, Beat.silent(@ahead[at].jaw)) }
   if kept < @ahead.size { @sequencer.stop() }
   @sequencer.request(phrase)
 
-  @listeners = proof_only(
-    range_list(0, @ahead.size + 1).map(at => Listener {
-      heard: if at <= kept { @listeners[at].heard } else { none },
-      request: Request { phrase, lag_left: @ahead.size - at, silence: max(at - kept, 0) },
-    })
-  )
-
-  prove every at in 0..kept { @listeners[at].expects(phrases, @ahead[at]) }
-  prove every at in kept..ahead.size { @listeners[at].expects(phrases, @ahead[at]) }
-  prove every at in 0..kept { @listeners[at + 1] == @listeners[at].after(@ahead[at]) }
-  prove every at in kept..ahead.size { @listeners[at + 1] == @listeners[at].after(@ahead[at]) }
+  // Nothing below runs. It tells the listeners of the request, and shows that they expect these
+  // beats.
+  @listeners = proof_only(told_of_request(@listeners, phrase, kept))
+  proof break_ends_the_syllable(old self, kept)
+  proof listeners_expect_the_cut(old self, phrase, kept, @ahead)
 }
 
 // Counts the beats that belong to the syllable that's being heard.
@@ -215,27 +195,4 @@ pub fn Toy.is_idle(self) -> Bool {
   proof rests_once_finished(self, @ahead.size)
   proof request_outlasts_rest(self, @ahead.size)
   @sequencer.is_idle() and @ahead.all(beat => beat == at_rest)
-}
-
-proof fn rests_once_finished(toy: Toy, ticks: Int) {
-  require 0 <= ticks <= toy.ahead.size
-
-  claim if toy.has_finished() {
-    toy.listeners[ticks].has_heard_all(toy.sequencer.phrases)
-      and position_after(toy.ahead, toy.sequencer, ticks) == 0
-      and every at in 0..ticks { toy.ahead[at] == at_rest }
-  }
-
-  if ticks > 0 { rests_once_finished(toy, ticks - 1) }
-}
-
-proof fn request_outlasts_rest(toy: Toy, ticks: Int) {
-  require 0 <= ticks <= toy.ahead.size
-
-  claim if toy.listener().request is not none
-      and every at in 0..ticks { toy.ahead[at] == at_rest } {
-    toy.listeners[ticks].request is not none
-  }
-
-  if ticks > 0 { request_outlasts_rest(toy, ticks - 1) }
 }
