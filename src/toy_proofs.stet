@@ -22,12 +22,11 @@ proof fn break_ends_the_syllable(toy: Toy, kept: Int) {
       and ahead[at].note is some(note)
       and not is_first(note)
   } by {
+    // The toy finds the break by looking ahead, and a listener by looking back.
     agrees_on_syllables(listeners[at], phrases, toy.sequencer.travel, ahead[at])
   }
 
-  claim if kept < ahead.size { is_syllable_over(phrases, listeners[kept].heard) } by {
-    agrees_on_syllables(listeners[kept], phrases, toy.sequencer.travel, ahead[kept])
-  }
+  claim if kept < ahead.size { is_syllable_over(phrases, listeners[kept].heard) }
 }
 
 // So once they're told of a request, the listeners expect those beats and then silence, which is
@@ -43,11 +42,6 @@ proof fn listeners_expect_the_cut(toy: Toy, phrase: Int, kept: Int, cut: Deque<B
   }
 
   break_ends_the_syllable(toy, kept)
-  prove every at in 0..cut.size { toy.listeners[at + 1].heard == toy.ahead[at].note }
-  prove every at in 0..kept { told[at].expects(toy.sequencer.phrases, cut[at]) }
-  prove every at in kept..cut.size { told[at].expects(toy.sequencer.phrases, cut[at]) }
-  prove every at in 0..kept { told[at + 1] == told[at].after(cut[at]) }
-  prove every at in kept..cut.size { told[at + 1] == told[at].after(cut[at]) }
 }
 
 // These two are for `is_idle`. If a toy has finished, every beat that's ahead is at rest.
