@@ -3,12 +3,13 @@ import codec
 import file_details
 import unix
 import server/scenarios {
-  CommandResult, check_all_or_nothing, read_file, run_command, set_disk_fault, start_command,
-  write_file,
+  CommandResult, check_all_or_nothing, read_file, read_file_bytes, run_command, set_disk_fault,
+  start_command, write_file,
 }
 import ./glide { Glider }
 import ./numbers
 import ./phrases { Phrase }
+import ./recording { samples_in }
 import ./samples { phrases_in }
 import ./sequencer { Note }
 import ./voice { Voice }
@@ -16,11 +17,18 @@ import ./voice { Voice }
 const robot: [u8] = embed "../examples/robot.txt"
 const number_words: [u8] = embed "../examples/numbers.txt"
 
-// The machine starts with the two phrases of toy.txt packed in toy.rom.
-fn with_tool(scene: fn()) {
-  scenarios.run(main, autostart: false, files: [("toy.txt", "'m-aa m-ax\n^hh-ay!\n")], () => {
-    expect run_command("pack toy.txt -o toy.rom")
-      == CommandResult { stdout: "2 phrases in 16 of 4096 bytes\n" }
+// A phrase file, and what `pack` prints for it.
+data PhraseFile { text: Str, summary: Str }
+
+const two_phrases = PhraseFile {
+  text: "'m-aa m-ax\n^hh-ay!\n",
+  summary: "2 phrases in 16 of 4096 bytes\n",
+}
+
+// The machine starts with the phrases in toy.txt, and packed in toy.rom.
+fn with_tool(file: PhraseFile = two_phrases, scene: fn()) {
+  scenarios.run(main, autostart: false, files: [("toy.txt", file.text)], () => {
+    expect run_command("pack toy.txt -o toy.rom") == CommandResult { stdout: file.summary }
     scene()
   })
 }
@@ -53,7 +61,7 @@ test "a hundred real phrases fit, and their listing packs to the same ROM" with 
     expect run_command("pack robot.txt -o a.rom").stdout == "100 phrases in 1580 of 4096 bytes\n"
     write_file("listed.txt", run_command("list a.rom").stdout)
     expect run_command("pack listed.txt -o b.rom").exit_code == 0
-    expect scenarios.read_file_bytes("a.rom") == scenarios.read_file_bytes("b.rom")
+    expect read_file_bytes("a.rom") == read_file_bytes("b.rom")
   })
 }
 
@@ -126,21 +134,29 @@ test "whatever fails, a ROM is the old one or the new one" with scenarios {
   })
 }
 
-fn run_say(arguments: Str) -> CommandResult {
-  run_command("say toy.rom {arguments} --audio out.wav --jaw out.csv")
+// The command line that says this to out.wav and out.csv.
+fn say_command(arguments: Str) -> Text { "say toy.rom {arguments} --audio out.wav --jaw out.csv" }
+
+fn run_say(arguments: Str) -> CommandResult { run_command(say_command(arguments)) }
+
+// A row of the jaw file. Its place is empty if nothing is heard.
+data Row { ms: Text, command: Text, position: Text, place: Place }
+data Place { phrase: Text, frame: Text, sound: Text }
+
+fn jaw_rows() -> List<Row> {
+  text = read_file("out.csv") else panic("say wrote it")
+  text.lines()[1..].map(line => {
+    [ms, command, position, phrase, frame, sound] =
+      line.split(',').list() else panic("a row has six columns")
+    Row { ms, command, position, place: Place { phrase, frame, sound } }
+  })
 }
 
 // Each sound in the jaw file, with the millisecond at which it starts.
 fn sounds_heard() -> Text {
-  var starts = List<Text>(), previous = ""
-  text = read_file("out.csv") else panic("say wrote it")
-  for row in text.lines()[1..] {
-    [ms, _, _, phrase, frame, sound] = row.split(',').list() else panic("a row has six columns")
-    if sound != "" and previous != "{phrase}.{frame}" { starts.push("{sound}@{ms}") }
-    previous = "{phrase}.{frame}"
-  }
-
-  starts.join(" ")
+  rows = jaw_rows()
+  starts = rows.chunks_by(row => row.place).map(run => run[0]).filter(row => row.place.sound != "")
+  starts.map(row => "{row.place.sound}@{row.ms}").join(" ")
 }
 
 test "say writes as many samples at any pitch, and the same jaw movements" with scenarios {
@@ -148,7 +164,7 @@ test "say writes as many samples at any pitch, and the same jaw movements" with 
     // The last vowel ends at 435 ms, the jaw takes 35 to shut, and then there's a rest of 250.
     expect run_say("1 --pitch {each(50, 110, 400)}")
       == CommandResult { stdout: "7200 samples, 720 ms\n" }
-    expect scenarios.read_file_bytes("out.wav")?.size == 44 + 2 * 7200
+    expect read_file_bytes("out.wav")?.size == 44 + 2 * 7200
     expect sounds_heard() == "m@20 aa@100 m@280 ax@360"
   })
 }
@@ -163,17 +179,16 @@ test "the motor's options and an interruption change the timing" with scenarios 
 }
 
 // The note that each row of a jaw file names. The voice has no use for the jaw's part of a note.
-fn notes_in(jaw_file: Str, phrases: [Phrase]) -> List<Note?> {
-  rows = jaw_file.lines()[1..].map(row => row.split(',').list()[3..].join(","))
+fn notes_in(rows: [Row], phrases: [Phrase]) -> List<Note?> {
   var notes = List<Note?>()
-  for run in rows.chunks_by(row => row[..]) {
-    if run[0] == ",," {
+  for run in rows.chunks_by(row => row.place) {
+    place = run[0].place
+    if place == Place { phrase: "", frame: "", sound: "" } {
       notes.grow_by(run.size, none)
       continue
     }
 
-    [phrase, index] = run[0].split(',').filter_map(cell => cell.to_int()).map(number => number - 1)
-      else panic("a row has two numbers")
+    (phrase, index) = (counted_from_zero(place.phrase), counted_from_zero(place.frame))
     frame = phrases[phrase].frames[index]
     for elapsed in 0..run.size {
       notes.push(Note {
@@ -192,6 +207,8 @@ fn notes_in(jaw_file: Str, phrases: [Phrase]) -> List<Note?> {
   notes
 }
 
+fn counted_from_zero(cell: Str) -> Int { (cell.to_int() else panic("it's a number")) - 1 }
+
 test "the audio is exactly what the jaw file's rows describe" with scenarios {
   (travel, lag, pitch) = each((100, 20, 110), (5, 0, 50), (600, 500, 400))
   with_tool(() => {
@@ -201,30 +218,21 @@ test "the audio is exactly what the jaw file's rows describe" with scenarios {
 
     phrases = phrases_in(read_file("toy.txt") else panic("it was packed"))
     var glider = Glider(phrases), speaker = Voice(), samples = List<u8>()
-    for note in notes_in(read_file("out.csv") else panic("say wrote it"), phrases) {
+    for note in notes_in(jaw_rows(), phrases) {
       for sample in speaker.render(glider.controls(note, pitch)) {
         samples.put_le16(u16.wrap(sample))
       }
     }
 
-    audio = scenarios.read_file_bytes("out.wav") else panic("say wrote it")
+    audio = read_file_bytes("out.wav") else panic("say wrote it")
     expect audio[44..] == samples
-  })
-}
-
-// The jaw file's rows, with just these columns.
-fn jaw_columns(columns: [Int]) -> List<Text> {
-  text = read_file("out.csv") else panic("say wrote it")
-  text.lines()[1..].map(row => {
-    cells = row.split(',').list()
-    columns.map(column => cells[column]).join(",")
   })
 }
 
 test "the jaw file names the stored phrase and frame that each sound comes from" with scenarios {
   with_tool(() => {
     expect run_say("2+1 2 2+1").exit_code == 0
-    var places = jaw_columns([3, 4, 5])
+    var places = jaw_rows().map(row => "{row.place.phrase},{row.place.frame},{row.place.sound}")
     places.dedup()
     joined = "2,1,hh 2,2,ay 1,1,m 1,2,aa 1,3,m 1,4,ax"
     expect places.join(" ") == ",, {joined} ,, 2,1,hh 2,2,ay ,, {joined} ,,"
@@ -238,6 +246,11 @@ test "an interruption drops all that's left of a sentence" with scenarios {
   })
 }
 
+// The audio and the jaw file, less the columns that say where each sound is stored.
+fn heard_and_seen() -> (List<u8>?, List<Text>) {
+  (outputs().0, jaw_rows().map(row => "{row.ms},{row.command},{row.position},{row.place.sound}"))
+}
+
 test "a sentence sounds and moves as the same sounds do on one line" with scenarios {
   (travel, lag, pitch) = each((100, 20, 110), (5, 0, 50), (600, 500, 400))
   with_tool(() => {
@@ -245,12 +258,12 @@ test "a sentence sounds and moves as the same sounds do on one line" with scenar
     write_file("parts.txt", "'m-aa m-ax\n^hh-ay!\nhi: ^hh-ay _\nboth: _ _!")
     expect run_command("pack parts.txt -o toy.rom").exit_code == 0
     expect run_say("2+1 both:1:2 --interrupt hi:1@{lag + 1000} {options}").exit_code == 0
-    joined = (outputs().0, jaw_columns([0, 1, 2, 5]))
+    joined = heard_and_seen()
 
     write_file("lines.txt", "^hh-ay 'm-aa m-ax\n'm-aa m-ax ^hh-ay!")
     expect run_command("pack lines.txt -o toy.rom").exit_code == 0
     expect run_say("1 2 --interrupt 1@{lag + 1000} {options}").exit_code == 0
-    expect (outputs().0, jaw_columns([0, 1, 2, 5])) == joined
+    expect heard_and_seen() == joined
   })
 }
 
@@ -282,7 +295,7 @@ test "say refuses what it can't do, and writes nothing" with scenarios {
     expect run_command("say toy.rom 1 --audio out.wav --jaw missing/out.csv").exit_code == 2
     expect run_command("say toy.rom 1 --audio out.wav --jaw toy.rom")
       == refusal("the same file is named twice")
-    expect read_file("out.csv") is none and scenarios.read_file_bytes("out.wav") is none
+    expect outputs() == (none, none)
   })
 }
 
@@ -290,7 +303,7 @@ test "the audio and the jaw can't share a file" with scenarios {
   with_tool(() => {
     expect run_command("say toy.rom 1 --audio x --jaw ./x")
       == refusal("the same file is named twice")
-    expect scenarios.read_file_bytes("x") is none
+    expect read_file_bytes("x") is none
   })
 }
 
@@ -315,7 +328,7 @@ test "a file that's named twice is left as it was, however it's spelled" with sc
 
     if contents is some(text) { write_file("x", text) }
     expect run_command(arguments) == refusal("the same file is named twice")
-    expect scenarios.read_file_bytes("x")?.utf8_lossy() == contents
+    expect read_file_bytes("x")?.utf8_lossy() == contents
     expect scenarios.main_host().run_function(() => file_details.link_target("link")) == "x".bytes
   })
 }
@@ -331,7 +344,7 @@ test "two new names that the disk takes for one leave no file, even if their dra
 }
 
 // The audio and the jaw file, as they are on the disk.
-fn outputs() -> (List<u8>?, Text?) { (scenarios.read_file_bytes("out.wav"), read_file("out.csv")) }
+fn outputs() -> (List<u8>?, List<u8>?) { (read_file_bytes("out.wav"), read_file_bytes("out.csv")) }
 
 fn set_free_bytes(size: Int) {
   scenarios.main_host().edit_disk(disk => { disk.free_bytes = size })
@@ -352,11 +365,11 @@ test "wherever the disk runs out, say replaces both files or neither" with scena
   playlist = each("1", "1 2 1 2 1 2")
   with_tool(() => {
     expect run_say(playlist).exit_code == 0
-    (some(audio), some(jaw_rows)) = outputs() else panic("say wrote them")
+    (some(audio), some(jaw_bytes)) = outputs() else panic("say wrote them")
     expect run_say("2").exit_code == 0
     before = outputs()
 
-    needed = audio.size + jaw_rows.size
+    needed = audio.size + jaw_bytes.size
     for room in List.filled_by(20, step => needed * step / 20) + [needed - 1] {
       set_free_bytes(room)
       expect run_say(playlist).exit_code == 2
@@ -365,7 +378,7 @@ test "wherever the disk runs out, say replaces both files or neither" with scena
 
     set_free_bytes(needed)
     expect run_say(playlist).exit_code == 0
-    expect outputs() == (audio, jaw_rows)
+    expect outputs() == (audio, jaw_bytes)
   })
 }
 
@@ -381,32 +394,25 @@ test "if either file can't be synced, say replaces neither" with scenarios {
   })
 }
 
-const scores = """
-  # Scores: a small set
-  score: y-uw 's-k-ao-r-d _ 'p-oy-n-t-s!
-  sum: 'w-ah-t ih-z _ p-l-ah-s _?
-  hello: hh-ax 'l-ow, _!
-  'b-aa-b.
-  two: 't-uw
-  five: 'f-ay-v?
-  forty: 'f-ao-r t-iy
-  hundred: 'hh-ah-n d-r-ih-d
-  thousand: 'th-aw z-ax-n-d
-  ma_2: ^m-aa!  # note: a shout
-  """
-
-// The machine starts with those phrases packed in toy.rom.
-fn with_scores(scene: fn()) {
-  with_tool(() => {
-    write_file("toy.txt", scores)
-    expect run_command("pack toy.txt --out toy.rom")
-      == CommandResult { stdout: "10 phrases in 129 of 4096 bytes\n" }
-    scene()
-  })
+const scores = PhraseFile {
+  text: """
+    # Scores: a small set
+    score: y-uw 's-k-ao-r-d _ 'p-oy-n-t-s!
+    sum: 'w-ah-t ih-z _ p-l-ah-s _?
+    hello: hh-ax 'l-ow, _!
+    'b-aa-b.
+    two: 't-uw
+    five: 'f-ay-v?
+    forty: 'f-ao-r t-iy
+    hundred: 'hh-ah-n d-r-ih-d
+    thousand: 'th-aw z-ax-n-d
+    ma_2: ^m-aa!  # note: a shout
+    """,
+  summary: "10 phrases in 129 of 4096 bytes\n",
 }
 
 test "list shows names and blanks, and its output packs to the same ROM" with scenarios {
-  with_scores(() => {
+  with_tool(scores, () => {
     listed = run_command("list toy.rom").stdout
     expect listed.lines() == [
       "score: y-uw 's-k-ao-r-d _ 'p-oy-n-t-s!  # 1",
@@ -423,12 +429,12 @@ test "list shows names and blanks, and its output packs to the same ROM" with sc
 
     write_file("listed.txt", listed)
     expect run_command("pack listed.txt -o again.rom").exit_code == 0
-    expect scenarios.read_file_bytes("again.rom") == scenarios.read_file_bytes("toy.rom")
+    expect read_file_bytes("again.rom") == read_file_bytes("toy.rom")
   })
 }
 
 test "list fills blanks with phrases and numbers" with scenarios {
-  with_scores(() => {
+  with_tool(scores, () => {
     asked = "score:forty+two sum:n=2:n=205 hello:4 hello+score:4:n=42005 ma_2+five n=500040"
     expect run_command("list toy.rom {asked}").stdout.lines() == [
       "y-uw 's-k-ao-r-d 'f-ao-r t-iy 't-uw 'p-oy-n-t-s!",
@@ -442,7 +448,7 @@ test "list fills blanks with phrases and numbers" with scenarios {
 }
 
 test "a sentence is spoken as one phrase, with one rest" with scenarios {
-  with_scores(() => {
+  with_tool(scores, () => {
     expect run_say("ma_2+4 --jaw-travel 400")
       == CommandResult { stdout: "13800 samples, 1380 ms\n" }
     expect run_say("score:n=42 two --interrupt hello:ma_2@800")
@@ -460,7 +466,7 @@ test "a sentence that can't be put together is refused, and nothing is written" 
     ("two" + "+two".repeat(2043), "a sentence has 4088 sounds and pauses, and the most is 4087"),
   )
 
-  with_scores(() => {
+  with_tool(scores, () => {
     expect run_command("list toy.rom two {sentence}") == refusal(message)
     expect run_say("two {sentence}") == refusal(message)
     expect run_say("two --interrupt {sentence}@0 --interrupt two@0") == refusal(message)
@@ -469,29 +475,22 @@ test "a sentence that can't be put together is refused, and nothing is written" 
   })
 }
 
-const gapped_hundred = """
-  hi: hh-ax 'l-ow.
-  no: 'n-ow!
-  see: y-uw 's-iy _?
-  one: 'w-ah-n
-  two: 't-uw
-  hundred: 'hh-ah-n _ d-r-ih-d
-  """
-
-// The machine starts with those phrases packed in toy.rom.
-fn with_gapped_hundred(scene: fn()) {
-  with_tool(() => {
-    write_file("toy.txt", gapped_hundred)
-    expect run_command("pack toy.txt --out toy.rom")
-      == CommandResult { stdout: "6 phrases in 64 of 4096 bytes\n" }
-    scene()
-  })
+const gapped_hundred = PhraseFile {
+  text: """
+    hi: hh-ax 'l-ow.
+    no: 'n-ow!
+    see: y-uw 's-iy _?
+    one: 'w-ah-n
+    two: 't-uw
+    hundred: 'hh-ah-n _ d-r-ih-d
+    """,
+  summary: "6 phrases in 64 of 4096 bytes\n",
 }
 
 test "n= refuses a word that has a blank, whether or not it's filled" with scenarios {
   sentence = each("n=102:one", "n=102", "n=100:two", "see:n=200", "see:n=200:one", "see+n=100:1:1")
   refused = refusal(`n= can't use the word "hundred", as it has a blank`)
-  with_gapped_hundred(() => {
+  with_tool(gapped_hundred, () => {
     expect run_say(sentence) == refused
     expect run_say("hi --interrupt {sentence}@0") == refused
 
@@ -503,16 +502,16 @@ test "n= refuses a word that has a blank, whether or not it's filled" with scena
 }
 
 test "a number word's blank can be filled if it's asked for by name or number" with scenarios {
-  with_gapped_hundred(() => {
+  with_tool(gapped_hundred, () => {
     expect run_command("list toy.rom {each("one+hundred:two", "n=1+6:n=2")} n=2")
       == CommandResult { stdout: "'w-ah-n 'hh-ah-n 't-uw d-r-ih-d.\n't-uw.\n" }
   })
 }
 
-// The audio's header, and its samples.
-fn audio_written() -> (List<u8>, List<Int>) {
-  audio = scenarios.read_file_bytes("out.wav") else panic("say wrote it")
-  (audio[..44], audio[44..].chunks(2).map(pair => Int(i16.wrap(pair.load_le16(0)))))
+// `hi` clips at the highest volumes, and `two` is quiet enough for any.
+const greetings = PhraseFile {
+  text: "hi: hh-ax 'l-ow.\nno: 'n-ow!\nsee: y-uw 's-iy _?\ntwo: 't-uw",
+  summary: "4 phrases in 39 of 4096 bytes\n",
 }
 
 test "the volume scales every sample, and changes nothing else" with scenarios {
@@ -524,20 +523,20 @@ test "the volume scales every sample, and changes nothing else" with scenarios {
     ("hi", 266, "7550 samples, 755 ms\n"),
   )
 
-  with_gapped_hundred(() => {
+  with_tool(greetings, () => {
     expect run_say(arguments) == CommandResult { stdout: printed }
-    (header, samples) = audio_written()
-    jaw_rows = read_file("out.csv")
+    (some(usual), usual_jaw) = outputs() else panic("say wrote them")
 
     expect run_say("{arguments} --volume {volume}") == CommandResult { stdout: printed }
-    expect audio_written() == (header, samples.map(sample => sample * volume / 100))
-    expect read_file("out.csv") == jaw_rows
+    (some(audio), jaw_bytes) = outputs() else panic("say wrote them")
+    expect samples_in(audio) == samples_in(usual).map(sample => sample * volume / 100)
+    expect audio[..44] == usual[..44] and jaw_bytes == usual_jaw
   })
 }
 
 test "a volume has to be a whole number from 0 to 400" with scenarios {
   volume = each("401", "-1", "1.5", "50%", "loud", "99999999999999999999")
-  with_gapped_hundred(() => {
+  with_tool(greetings, () => {
     ended = run_say("hi --volume {volume}")
     expect ended.exit_code == 2 and ended.stdout == "" and ended.stderr.contains("--volume")
     expect outputs() == (none, none)
@@ -550,14 +549,13 @@ test "the help shows the volume" with scenarios {
   })
 }
 
-// At the usual volume these peak at -12275, -12209 and -11981. `two` is quiet enough for any
-// volume.
+// At the usual volume these peak at -12275, -12209 and -11981.
 test "a volume that would clip is refused, and neither file is touched" with scenarios {
   (arguments, loudest) =
     each(("hi", 266), ("two two two two two two hi", 268), ("two --interrupt hi@2000", 273))
 
   (volume, has_old_files) = (each(loudest + 1, 400), each(false, true))
-  with_gapped_hundred(() => {
+  with_tool(greetings, () => {
     if has_old_files { expect run_say("two --volume {volume}").exit_code == 0 }
     names = names_on_disk()
     before = outputs()
@@ -571,20 +569,21 @@ test "a volume that would clip is refused, and neither file is touched" with sce
 }
 
 test "a ROM that no phrase file could give is refused, and nothing is written" with scenarios {
+  nonsense = "a frame or a name that makes no sense"
+
   // These are the bytes after "VBX1", with a right checksum.
-  hex = each(
-    "46013f545e6704",              // Two vowels in a syllable.
-    "46803f5ef7ff26",              // A stressed pause.
-    "63703e463fc2803f68287759",    // The same, after a good phrase.
-    "4600153f1c96cf66",            // A pause inside a syllable.
-    "4640153fdc1b5516",            // A sound that continues a pause.
-    "62713e463f4640153f2b337a60",  // The same, after a good phrase.
-    "403fb28b2924",                // Only a pause.
-    "69723e463f40403f293d6376",    // Only pauses, after a good phrase.
-    "aa01809f",                    // No phrases.
+  (hex, damage) = each(
+    ("46013f545e6704", nonsense),              // Two vowels in a syllable.
+    ("46803f5ef7ff26", nonsense),              // A stressed pause.
+    ("63703e463fc2803f68287759", nonsense),    // The same, after a good phrase.
+    ("4600153f1c96cf66", nonsense),            // A pause inside a syllable.
+    ("4640153fdc1b5516", nonsense),            // A sound that continues a pause.
+    ("62713e463f4640153f2b337a60", nonsense),  // The same, after a good phrase.
+    ("403fb28b2924", nonsense),                // Only a pause.
+    ("69723e463f40403f293d6376", nonsense),    // Only pauses, after a good phrase.
+    ("aa01809f", "no phrases"),
   )
 
-  damage = if hex.size == 8 { "no phrases" } else { "a frame or a name that makes no sense" }
   refused = refusal("can't use the ROM: it has {damage}")
   with_tool(() => {
     write_file("toy.rom", concat(["VBX1", codec.from_hex(hex) else panic("it's hex")]))
@@ -608,7 +607,9 @@ test "phrase files with byte order marks can be joined" with scenarios {
 }
 
 test "both outputs can be thrown away, to time a sentence" with scenarios {
-  with_gapped_hundred(() => {
+  hello = PhraseFile { text: "hi: hh-ax 'l-ow.", summary: "1 phrase in 16 of 4096 bytes\n" }
+  with_tool(hello, () => {
+    // This would clip, if the audio were made.
     expect run_command("say toy.rom hi --volume 400 --audio /dev/null --jaw /dev/null")
       == CommandResult { stdout: "7550 samples, 755 ms\n" }
     expect run_command("say toy.rom hi --audio a.out --jaw a.out")
@@ -621,19 +622,19 @@ test "any two outputs work as each does alone, unless they're one real file" wit
   (audio_file, jaw_file) = (each(names), each(names))
   with_tool(() => {
     alone = run_say("1")
-    (some(audio), some(jaw_rows)) = outputs() else panic("say wrote them")
+    (some(audio), some(jaw_bytes)) = outputs() else panic("say wrote them")
 
     ended = run_command("say toy.rom 1 --audio {audio_file} --jaw {jaw_file}")
     is_refused = audio_file == jaw_file and audio_file is "a" | "b"
     expect ended == if is_refused { refusal("the same file is named twice") } else { alone }
     for name in ["a", "b"] {
-      expect scenarios.read_file_bytes(name)
+      expect read_file_bytes(name)
         == if is_refused {
           none
         } else if name == audio_file {
           some(audio)
         } else if name == jaw_file {
-          some(jaw_rows.into_bytes())
+          some(jaw_bytes)
         } else {
           none
         }
@@ -641,29 +642,23 @@ test "any two outputs work as each does alone, unless they're one real file" wit
   })
 }
 
-const to_outputs = "--audio out.wav --jaw out.csv"
-
 test "two runs at once both succeed, and leave one run's files" with scenarios {
   has_old_files = each(false, true)
   with_tool(() => {
     if has_old_files { expect run_say("1+2").exit_code == 0 }
-    scenarios.check_concurrent("say toy.rom 1 {to_outputs}", "say toy.rom 2 {to_outputs}")
+    scenarios.check_concurrent(say_command("1"), say_command("2"))
   })
 }
 
 // Every name in the working folder, hidden or not.
 fn names_on_disk() -> List<Text> { scenarios.main_host().run_function(() => io.list_names(".")) }
 
-fn both_files() -> (List<u8>?, List<u8>?) {
-  (scenarios.read_file_bytes("out.wav"), scenarios.read_file_bytes("out.csv"))
-}
-
 test "however runs overlap and name the two files, both files come from one run" with scenarios {
   has_old_files = each(false, true)
   commands = [
-    "say toy.rom 1 {to_outputs}",
+    say_command("1"),
     "say toy.rom 2 --audio folder/audio --jaw ./out.csv",
-    "say toy.rom 1+2 " + each(to_outputs, "--audio out.csv --jaw out.wav"),
+    each(say_command("1+2"), "say toy.rom 1+2 --audio out.csv --jaw out.wav"),
   ]
 
   with_tool(() => {
@@ -672,7 +667,7 @@ test "however runs overlap and name the two files, both files come from one run"
       file_details.make_symlink("../out.wav", "folder/audio")
     })
 
-    alone = commands.map(command => (run_command(command).stdout, both_files()))
+    alone = commands.map(command => (run_command(command).stdout, outputs()))
     names = names_on_disk()
     if not has_old_files {
       for name in ["out.wav", "out.csv"] { scenarios.remove_file(name) }
@@ -685,7 +680,7 @@ test "however runs overlap and name the two files, both files come from one run"
       }
     })
 
-    expect alone.any(((_, files)) => files == both_files())
+    expect alone.any(((_, files)) => files == outputs())
     expect names_on_disk() == names
   })
 }
@@ -693,7 +688,7 @@ test "however runs overlap and name the two files, both files come from one run"
 test "a run that's held up doesn't hold up one on other files" with scenarios {
   with_tool(() => {
     set_disk_fault(:slow(100ms))
-    held = start_command("say toy.rom 1 {to_outputs}")
+    held = start_command(say_command("1"))
     scenarios.wait(50ms + 100ms * each(0..4))
     held.signal(:stop)
     expect start_command("say toy.rom 2 --audio b.wav --jaw b.csv").wait_for_exit(10s) == 0
@@ -710,7 +705,7 @@ test "Ctrl-C between the two files' saves doesn't mix them" with scenarios {
     before = outputs()
 
     set_disk_fault(:slow(100ms))
-    run = start_command("say toy.rom 2 {to_outputs}")
+    run = start_command(say_command("2"))
     while outputs() == before { scenarios.wait(10ms) }
     run.signal(:int)
     expect run.wait_for_exit(10s) is not none
@@ -719,12 +714,12 @@ test "Ctrl-C between the two files' saves doesn't mix them" with scenarios {
 }
 
 fn whole_disk() -> List<(Text, List<u8>?)> {
-  names_on_disk().map(name => (name, scenarios.read_file_bytes(name)))
+  names_on_disk().map(name => (name, read_file_bytes(name)))
 }
 
 test "whenever a signal comes, the files are all old or all new, with no other" with scenarios {
   (command, written) = each(
-    ("say toy.rom 2 {to_outputs}", ["out.wav", "out.csv"][..]),
+    (say_command("2"), ["out.wav", "out.csv"][..]),
     ("say toy.rom 2 --audio out.wav --jaw /dev/null", ["out.wav"][..]),
     ("pack toy.txt --out out.rom", ["out.rom"][..]),
   )
@@ -762,7 +757,7 @@ test "a run that's waiting for its turn stops at once, and harms nothing" with s
     for name in ["out.wav", "out.csv"] { scenarios.remove_file(name) }
 
     set_disk_fault(:slow(1s))
-    writing = start_command("say toy.rom 1 {to_outputs}")
+    writing = start_command(say_command("1"))
     scenarios.wait(100ms)
     waiting = start_command("say toy.rom 2 --audio {each("out.wav", "other.wav")} --jaw out.csv")
     scenarios.wait(100ms)

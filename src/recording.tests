@@ -87,6 +87,7 @@ test "a volume scales the audio exactly, unless that would clip" (
   }
 }
 
-fn samples_in(audio: [u8]) -> List<Int> {
+// The samples that follow a WAV file's header.
+pub fn samples_in(audio: [u8]) -> List<Int> {
   audio[44..].chunks(2).map(pair => Int(i16.wrap(pair.load_le16(0))))
 }
