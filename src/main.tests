@@ -1,11 +1,6 @@
 // These tests run the real main on a simulated machine.
 import codec
-import file_details
-import unix
-import server/scenarios {
-  CommandResult, check_all_or_nothing, read_file, read_file_bytes, run_command, set_disk_fault,
-  start_command, write_file,
-}
+import server/scenarios { CommandResult, read_file, read_file_bytes, run_command, write_file }
 import ./glide { Glider }
 import ./numbers
 import ./phrases { Phrase }
@@ -18,7 +13,7 @@ const robot: [u8] = embed "../examples/robot.txt"
 const number_words: [u8] = embed "../examples/numbers.txt"
 
 // A phrase file, and what `pack` prints for it.
-data PhraseFile { text: Str, summary: Str }
+pub data PhraseFile { text: Str, summary: Str }
 
 const two_phrases = PhraseFile {
   text: "'m-aa m-ax\n^hh-ay!\n",
@@ -26,14 +21,14 @@ const two_phrases = PhraseFile {
 }
 
 // The machine starts with the phrases in toy.txt, and packed in toy.rom.
-fn with_tool(file: PhraseFile = two_phrases, scene: fn()) {
+pub fn with_tool(file: PhraseFile = two_phrases, scene: fn()) {
   scenarios.run(main, autostart: false, files: [("toy.txt", file.text)], () => {
     expect run_command("pack toy.txt -o toy.rom") == CommandResult { stdout: file.summary }
     scene()
   })
 }
 
-fn refusal(message: Str) -> CommandResult {
+pub fn refusal(message: Str) -> CommandResult {
   CommandResult { exit_code: 1, stderr: "voicebox: {message}\n" }
 }
 
@@ -127,17 +122,12 @@ test "whatever junk a readable file holds, it's refused as input" (junk: List<u8
   })
 }
 
-test "whatever fails, a ROM is the old one or the new one" with scenarios {
-  with_tool(() => {
-    write_file("new.txt", "'b-ay")
-    check_all_or_nothing("pack new.txt -o toy.rom", reads: ["list toy.rom"])
-  })
+// The command line that says this to out.wav and out.csv.
+pub fn say_command(arguments: Str) -> Text {
+  "say toy.rom {arguments} --audio out.wav --jaw out.csv"
 }
 
-// The command line that says this to out.wav and out.csv.
-fn say_command(arguments: Str) -> Text { "say toy.rom {arguments} --audio out.wav --jaw out.csv" }
-
-fn run_say(arguments: Str) -> CommandResult { run_command(say_command(arguments)) }
+pub fn run_say(arguments: Str) -> CommandResult { run_command(say_command(arguments)) }
 
 // A row of the jaw file. Its place is empty if nothing is heard.
 data Row { ms: Text, command: Text, position: Text, place: Place }
@@ -299,99 +289,9 @@ test "say refuses what it can't do, and writes nothing" with scenarios {
   })
 }
 
-test "the audio and the jaw can't share a file" with scenarios {
-  with_tool(() => {
-    expect run_command("say toy.rom 1 --audio x --jaw ./x")
-      == refusal("the same file is named twice")
-    expect read_file_bytes("x") is none
-  })
-}
-
-test "a file that's named twice is left as it was, however it's spelled" with scenarios {
-  alias = each("x", "X", "./x", "folder/../x", "link", "folder/up/x")
-  (arguments, contents) = each(
-    ("say toy.rom 1 --audio x --jaw {alias}", none),
-    ("say toy.rom 1 --audio {alias} --jaw x", none),
-    ("say toy.rom 1 --audio x --jaw {alias}", some("old")),
-    ("say x 1 --audio {alias} --jaw out.csv", some("old")),
-    ("say x 1 --audio out.wav --jaw {alias}", some("old")),
-    ("pack x -o {alias}", some("'aa")),
-  )
-
-  with_tool(() => {
-    scenarios.main_host().edit_disk(disk => { disk.ignores_case = true })
-    scenarios.main_host().run_function(() => {
-      io.make_folders("folder")
-      file_details.make_symlink("x", "link")
-      file_details.make_symlink("..", "folder/up")
-    })
-
-    if contents is some(text) { write_file("x", text) }
-    expect run_command(arguments) == refusal("the same file is named twice")
-    expect read_file_bytes("x")?.utf8_lossy() == contents
-    expect scenarios.main_host().run_function(() => file_details.link_target("link")) == "x".bytes
-  })
-}
-
-test "two new names that the disk takes for one leave no file, even if their drafts differ"
-    with scenarios {
-  with_tool(() => {
-    scenarios.main_host().edit_disk(disk => { disk.ignores_case = true })
-    names = names_on_disk()
-    expect run_command("say toy.rom 1 --audio é --jaw É") == refusal("the same file is named twice")
-    expect names_on_disk() == names
-  })
-}
-
 // The audio and the jaw file, as they are on the disk.
-fn outputs() -> (List<u8>?, List<u8>?) { (read_file_bytes("out.wav"), read_file_bytes("out.csv")) }
-
-fn set_free_bytes(size: Int) {
-  scenarios.main_host().edit_disk(disk => { disk.free_bytes = size })
-}
-
-test "a disk with room for only the jaw file keeps the old pair" with scenarios {
-  with_tool(() => {
-    expect run_say("2").exit_code == 0
-    before = outputs()
-    set_free_bytes(5000)
-    expect run_say("1").exit_code == 2
-    expect outputs() == before
-  })
-}
-
-test "wherever the disk runs out, say replaces both files or neither" with scenarios {
-  // The longer performance is too large to be buffered whole.
-  playlist = each("1", "1 2 1 2 1 2")
-  with_tool(() => {
-    expect run_say(playlist).exit_code == 0
-    (some(audio), some(jaw_bytes)) = outputs() else panic("say wrote them")
-    expect run_say("2").exit_code == 0
-    before = outputs()
-
-    needed = audio.size + jaw_bytes.size
-    for room in List.filled_by(20, step => needed * step / 20) + [needed - 1] {
-      set_free_bytes(room)
-      expect run_say(playlist).exit_code == 2
-      expect outputs() == before
-    }
-
-    set_free_bytes(needed)
-    expect run_say(playlist).exit_code == 0
-    expect outputs() == (audio, jaw_bytes)
-  })
-}
-
-// Some disks only report that they're full when a file is synced.
-test "if either file can't be synced, say replaces neither" with scenarios {
-  working_syncs = each(0, 1)
-  with_tool(() => {
-    expect run_say("2").exit_code == 0
-    before = outputs()
-    scenarios.main_host().edit_disk(disk => { disk.syncs_before_failure = working_syncs })
-    expect run_say("1").exit_code == 2
-    expect outputs() == before
-  })
+pub fn outputs() -> (List<u8>?, List<u8>?) {
+  (read_file_bytes("out.wav"), read_file_bytes("out.csv"))
 }
 
 const scores = PhraseFile {
@@ -606,163 +506,7 @@ test "phrase files with byte order marks can be joined" with scenarios {
   })
 }
 
-test "both outputs can be thrown away, to time a sentence" with scenarios {
-  hello = PhraseFile { text: "hi: hh-ax 'l-ow.", summary: "1 phrase in 16 of 4096 bytes\n" }
-  with_tool(hello, () => {
-    // This would clip, if the audio were made.
-    expect run_command("say toy.rom hi --volume 400 --audio /dev/null --jaw /dev/null")
-      == CommandResult { stdout: "7550 samples, 755 ms\n" }
-    expect run_command("say toy.rom hi --audio a.out --jaw a.out")
-      == refusal("the same file is named twice")
-  })
-}
-
-test "any two outputs work as each does alone, unless they're one real file" with scenarios {
-  names = ["/dev/null", "/dev/./null", "a", "b"]
-  (audio_file, jaw_file) = (each(names), each(names))
-  with_tool(() => {
-    alone = run_say("1")
-    (some(audio), some(jaw_bytes)) = outputs() else panic("say wrote them")
-
-    ended = run_command("say toy.rom 1 --audio {audio_file} --jaw {jaw_file}")
-    is_refused = audio_file == jaw_file and audio_file is "a" | "b"
-    expect ended == if is_refused { refusal("the same file is named twice") } else { alone }
-    for name in ["a", "b"] {
-      expect read_file_bytes(name)
-        == if is_refused {
-          none
-        } else if name == audio_file {
-          some(audio)
-        } else if name == jaw_file {
-          some(jaw_bytes)
-        } else {
-          none
-        }
-    }
-  })
-}
-
-test "two runs at once both succeed, and leave one run's files" with scenarios {
-  has_old_files = each(false, true)
-  with_tool(() => {
-    if has_old_files { expect run_say("1+2").exit_code == 0 }
-    scenarios.check_concurrent(say_command("1"), say_command("2"))
-  })
-}
-
 // Every name in the working folder, hidden or not.
-fn names_on_disk() -> List<Text> { scenarios.main_host().run_function(() => io.list_names(".")) }
-
-test "however runs overlap and name the two files, both files come from one run" with scenarios {
-  has_old_files = each(false, true)
-  commands = [
-    say_command("1"),
-    "say toy.rom 2 --audio folder/audio --jaw ./out.csv",
-    each(say_command("1+2"), "say toy.rom 1+2 --audio out.csv --jaw out.wav"),
-  ]
-
-  with_tool(() => {
-    scenarios.main_host().run_function(() => {
-      io.make_folders("folder")
-      file_details.make_symlink("../out.wav", "folder/audio")
-    })
-
-    alone = commands.map(command => (run_command(command).stdout, outputs()))
-    names = names_on_disk()
-    if not has_old_files {
-      for name in ["out.wav", "out.csv"] { scenarios.remove_file(name) }
-    }
-
-    simulate(only: [], () => {
-      runs = commands.map(command => start_command(command))
-      for index, run in runs {
-        expect run.wait_for_exit(10m) == 0 and run.stdout() == alone[index].0 and run.stderr() == ""
-      }
-    })
-
-    expect alone.any(((_, files)) => files == outputs())
-    expect names_on_disk() == names
-  })
-}
-
-test "a run that's held up doesn't hold up one on other files" with scenarios {
-  with_tool(() => {
-    set_disk_fault(:slow(100ms))
-    held = start_command(say_command("1"))
-    scenarios.wait(50ms + 100ms * each(0..4))
-    held.signal(:stop)
-    expect start_command("say toy.rom 2 --audio b.wav --jaw b.csv").wait_for_exit(10s) == 0
-    held.signal(:cont)
-    expect held.wait_for_exit(10s) == 0
-  })
-}
-
-test "Ctrl-C between the two files' saves doesn't mix them" with scenarios {
-  with_tool(() => {
-    expect run_say("2").exit_code == 0
-    after = outputs()
-    expect run_say("1").exit_code == 0
-    before = outputs()
-
-    set_disk_fault(:slow(100ms))
-    run = start_command(say_command("2"))
-    while outputs() == before { scenarios.wait(10ms) }
-    run.signal(:int)
-    expect run.wait_for_exit(10s) is not none
-    expect outputs() == after
-  })
-}
-
-fn whole_disk() -> List<(Text, List<u8>?)> {
-  names_on_disk().map(name => (name, read_file_bytes(name)))
-}
-
-test "whenever a signal comes, the files are all old or all new, with no other" with scenarios {
-  (command, written) = each(
-    (say_command("2"), ["out.wav", "out.csv"][..]),
-    ("say toy.rom 2 --audio out.wav --jaw /dev/null", ["out.wav"][..]),
-    ("pack toy.txt --out out.rom", ["out.rom"][..]),
-  )
-
-  signal = each(unix.SignalKind.int, :term, :hup, :quit)
-  (has_old_files, is_repeated) = (each(false, true), each(false, true))
-  with_tool(() => {
-    expect run_command(command).exit_code == 0
-    after = whole_disk()
-
-    // Each sync takes a second, so this tries a moment in each.
-    set_disk_fault(:slow(1s))
-    for syncs_done in 0..2 * written.size {
-      for name in written {
-        if has_old_files { write_file(name, "old") } else { scenarios.remove_file(name) }
-      }
-
-      before = whole_disk()
-      run = start_command(command)
-      scenarios.wait(1s * syncs_done + 300ms)
-      run.signal(signal)
-      scenarios.wait(300ms)
-      if is_repeated and run.exit_code() is none { run.signal(signal) }
-
-      expect run.wait_for_exit(10s) == Int(signal.exit_code()) and run.stderr() == ""
-      expect whole_disk() == before or whole_disk() == after
-    }
-  })
-}
-
-test "a run that's waiting for its turn stops at once, and harms nothing" with scenarios {
-  with_tool(() => {
-    expect run_say("1").exit_code == 0
-    first = whole_disk()
-    for name in ["out.wav", "out.csv"] { scenarios.remove_file(name) }
-
-    set_disk_fault(:slow(1s))
-    writing = start_command(say_command("1"))
-    scenarios.wait(100ms)
-    waiting = start_command("say toy.rom 2 --audio {each("out.wav", "other.wav")} --jaw out.csv")
-    scenarios.wait(100ms)
-    waiting.signal(:int)
-    expect waiting.wait_for_exit(100ms) == 130
-    expect writing.wait_for_exit(10s) == 0 and whole_disk() == first
-  })
+pub fn names_on_disk() -> List<Text> {
+  scenarios.main_host().run_function(() => io.list_names("."))
 }
