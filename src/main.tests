@@ -4,7 +4,6 @@ import server/scenarios { CommandResult, read_file, read_file_bytes, run_command
 import ./glide { Glider }
 import ./numbers
 import ./phrases { Phrase }
-import ./recording { samples_in }
 import ./samples { phrases_in }
 import ./sequencer { Note }
 import ./voice { Voice }
@@ -36,17 +35,6 @@ test "list prints what was packed" with scenarios {
   with_tool(() => {
     expect run_command("list toy.rom")
       == CommandResult { stdout: "'m-aa m-ax.  # 1\n^hh-ay!  # 2\n" }
-  })
-}
-
-test "list writes out sentences, or prints nothing if one is refused" with scenarios {
-  with_tool(() => {
-    expect run_command("list toy.rom 1+2 1")
-      == CommandResult { stdout: "'m-aa m-ax ^hh-ay!\n'm-aa m-ax.\n" }
-    expect run_command("list toy.rom 1 2+bob") == refusal(`there's no phrase called "bob"`)
-
-    malformed = run_command("list toy.rom 1 bob 2+")
-    expect malformed.exit_code == 2 and malformed.stdout == ""
   })
 }
 
@@ -130,10 +118,10 @@ pub fn say_command(arguments: Str) -> Text {
 pub fn run_say(arguments: Str) -> CommandResult { run_command(say_command(arguments)) }
 
 // A row of the jaw file. Its place is empty if nothing is heard.
-data Row { ms: Text, command: Text, position: Text, place: Place }
-data Place { phrase: Text, frame: Text, sound: Text }
+pub data Row { ms: Text, command: Text, position: Text, place: Place }
+pub data Place { phrase: Text, frame: Text, sound: Text }
 
-fn jaw_rows() -> List<Row> {
+pub fn jaw_rows() -> List<Row> {
   text = read_file("out.csv") else panic("say wrote it")
   text.lines()[1..].map(line => {
     [ms, command, position, phrase, frame, sound] =
@@ -143,7 +131,7 @@ fn jaw_rows() -> List<Row> {
 }
 
 // Each sound in the jaw file, with the millisecond at which it starts.
-fn sounds_heard() -> Text {
+pub fn sounds_heard() -> Text {
   rows = jaw_rows()
   starts = rows.chunks_by(row => row.place).map(run => run[0]).filter(row => row.place.sound != "")
   starts.map(row => "{row.place.sound}@{row.ms}").join(" ")
@@ -219,44 +207,6 @@ test "the audio is exactly what the jaw file's rows describe" with scenarios {
   })
 }
 
-test "the jaw file names the stored phrase and frame that each sound comes from" with scenarios {
-  with_tool(() => {
-    expect run_say("2+1 2 2+1").exit_code == 0
-    var places = jaw_rows().map(row => "{row.place.phrase},{row.place.frame},{row.place.sound}")
-    places.dedup()
-    joined = "2,1,hh 2,2,ay 1,1,m 1,2,aa 1,3,m 1,4,ax"
-    expect places.join(" ") == ",, {joined} ,, 2,1,hh 2,2,ay ,, {joined} ,,"
-  })
-}
-
-test "an interruption drops all that's left of a sentence" with scenarios {
-  with_tool(() => {
-    expect run_say("1+1+1 --interrupt 2+2@50").exit_code == 0
-    expect sounds_heard() == "m@20 aa@100 hh@280 ay@350 hh@600 ay@670"
-  })
-}
-
-// The audio and the jaw file, less the columns that say where each sound is stored.
-fn heard_and_seen() -> (List<u8>?, List<Text>) {
-  (outputs().0, jaw_rows().map(row => "{row.ms},{row.command},{row.position},{row.place.sound}"))
-}
-
-test "a sentence sounds and moves as the same sounds do on one line" with scenarios {
-  (travel, lag, pitch) = each((100, 20, 110), (5, 0, 50), (600, 500, 400))
-  with_tool(() => {
-    options = "--jaw-travel {travel} --jaw-lag {lag} --pitch {pitch}"
-    write_file("parts.txt", "'m-aa m-ax\n^hh-ay!\nhi: ^hh-ay _\nboth: _ _!")
-    expect run_command("pack parts.txt -o toy.rom").exit_code == 0
-    expect run_say("2+1 both:1:2 --interrupt hi:1@{lag + 1000} {options}").exit_code == 0
-    joined = heard_and_seen()
-
-    write_file("lines.txt", "^hh-ay 'm-aa m-ax\n'm-aa m-ax ^hh-ay!")
-    expect run_command("pack lines.txt -o toy.rom").exit_code == 0
-    expect run_say("1 2 --interrupt 1@{lag + 1000} {options}").exit_code == 0
-    expect heard_and_seen() == joined
-  })
-}
-
 test "say refuses what it can't do, and writes nothing" with scenarios {
   with_tool(() => {
     expect run_say("") == refusal("name a phrase to say, by its number")
@@ -292,180 +242,6 @@ test "say refuses what it can't do, and writes nothing" with scenarios {
 // The audio and the jaw file, as they are on the disk.
 pub fn outputs() -> (List<u8>?, List<u8>?) {
   (read_file_bytes("out.wav"), read_file_bytes("out.csv"))
-}
-
-const scores = PhraseFile {
-  text: """
-    # Scores: a small set
-    score: y-uw 's-k-ao-r-d _ 'p-oy-n-t-s!
-    sum: 'w-ah-t ih-z _ p-l-ah-s _?
-    hello: hh-ax 'l-ow, _!
-    'b-aa-b.
-    two: 't-uw
-    five: 'f-ay-v?
-    forty: 'f-ao-r t-iy
-    hundred: 'hh-ah-n d-r-ih-d
-    thousand: 'th-aw z-ax-n-d
-    ma_2: ^m-aa!  # note: a shout
-    """,
-  summary: "10 phrases in 129 of 4096 bytes\n",
-}
-
-test "list shows names and blanks, and its output packs to the same ROM" with scenarios {
-  with_tool(scores, () => {
-    listed = run_command("list toy.rom").stdout
-    expect listed.lines() == [
-      "score: y-uw 's-k-ao-r-d _ 'p-oy-n-t-s!  # 1",
-      "sum: 'w-ah-t ih-z _ p-l-ah-s _?  # 2",
-      "hello: hh-ax 'l-ow, _!  # 3",
-      "'b-aa-b.  # 4",
-      "two: 't-uw.  # 5",
-      "five: 'f-ay-v?  # 6",
-      "forty: 'f-ao-r t-iy.  # 7",
-      "hundred: 'hh-ah-n d-r-ih-d.  # 8",
-      "thousand: 'th-aw z-ax-n-d.  # 9",
-      "ma_2: ^m-aa!  # 10",
-    ]
-
-    write_file("listed.txt", listed)
-    expect run_command("pack listed.txt -o again.rom").exit_code == 0
-    expect read_file_bytes("again.rom") == read_file_bytes("toy.rom")
-  })
-}
-
-test "list fills blanks with phrases and numbers" with scenarios {
-  with_tool(scores, () => {
-    asked = "score:forty+two sum:n=2:n=205 hello:4 hello+score:4:n=42005 ma_2+five n=500040"
-    expect run_command("list toy.rom {asked}").stdout.lines() == [
-      "y-uw 's-k-ao-r-d 'f-ao-r t-iy 't-uw 'p-oy-n-t-s!",
-      "'w-ah-t ih-z 't-uw p-l-ah-s 't-uw 'hh-ah-n d-r-ih-d 'f-ay-v?",
-      "hh-ax 'l-ow, 'b-aa-b!",
-      "hh-ax 'l-ow, 'b-aa-b y-uw 's-k-ao-r-d 'f-ao-r t-iy 't-uw 'th-aw z-ax-n-d 'f-ay-v 'p-oy-n-t-s!",
-      "^m-aa 'f-ay-v?",
-      "'f-ay-v 'hh-ah-n d-r-ih-d 'th-aw z-ax-n-d 'f-ao-r t-iy.",
-    ]
-  })
-}
-
-test "a sentence is spoken as one phrase, with one rest" with scenarios {
-  with_tool(scores, () => {
-    expect run_say("ma_2+4 --jaw-travel 400")
-      == CommandResult { stdout: "13800 samples, 1380 ms\n" }
-    expect run_say("score:n=42 two --interrupt hello:ma_2@800")
-      == CommandResult { stdout: "29300 samples, 2930 ms\n" }
-  })
-}
-
-test "a sentence that can't be put together is refused, and nothing is written" with scenarios {
-  (sentence, message) = each(
-    ("score:n=62", `there's no phrase called "sixty"`),
-    ("sum:two", "a sentence has 2 blanks, but 1 part after a colon"),
-    ("1", "a sentence has 1 blank, but 0 parts after a colon"),
-    ("two:two", "a sentence has 0 blanks, but 1 part after a colon"),
-    ("score:hello:4", "a part that fills a blank can't have a blank of its own"),
-    ("two" + "+two".repeat(2043), "a sentence has 4088 sounds and pauses, and the most is 4087"),
-  )
-
-  with_tool(scores, () => {
-    expect run_command("list toy.rom two {sentence}") == refusal(message)
-    expect run_say("two {sentence}") == refusal(message)
-    expect run_say("two --interrupt {sentence}@0 --interrupt two@0") == refusal(message)
-    expect run_say("{sentence} n=1000000").exit_code == 2
-    expect outputs() == (none, none)
-  })
-}
-
-const gapped_hundred = PhraseFile {
-  text: """
-    hi: hh-ax 'l-ow.
-    no: 'n-ow!
-    see: y-uw 's-iy _?
-    one: 'w-ah-n
-    two: 't-uw
-    hundred: 'hh-ah-n _ d-r-ih-d
-    """,
-  summary: "6 phrases in 64 of 4096 bytes\n",
-}
-
-test "n= refuses a word that has a blank, whether or not it's filled" with scenarios {
-  sentence = each("n=102:one", "n=102", "n=100:two", "see:n=200", "see:n=200:one", "see+n=100:1:1")
-  refused = refusal(`n= can't use the word "hundred", as it has a blank`)
-  with_tool(gapped_hundred, () => {
-    expect run_say(sentence) == refused
-    expect run_say("hi --interrupt {sentence}@0") == refused
-
-    // It makes no difference that the same phrases have just been asked for by name.
-    expect run_say("one+hundred:two {sentence}") == refused
-    expect run_command("list toy.rom one+hundred:two {sentence}") == refused
-    expect outputs() == (none, none)
-  })
-}
-
-test "a number word's blank can be filled if it's asked for by name or number" with scenarios {
-  with_tool(gapped_hundred, () => {
-    expect run_command("list toy.rom {each("one+hundred:two", "n=1+6:n=2")} n=2")
-      == CommandResult { stdout: "'w-ah-n 'hh-ah-n 't-uw d-r-ih-d.\n't-uw.\n" }
-  })
-}
-
-// `hi` clips at the highest volumes, and `two` is quiet enough for any.
-const greetings = PhraseFile {
-  text: "hi: hh-ax 'l-ow.\nno: 'n-ow!\nsee: y-uw 's-iy _?\ntwo: 't-uw",
-  summary: "4 phrases in 39 of 4096 bytes\n",
-}
-
-test "the volume scales every sample, and changes nothing else" with scenarios {
-  (arguments, volume, printed) = each(
-    ("see:n=2", 400, "9750 samples, 975 ms\n"),
-    ("see:n=2 hi --interrupt no@200 --pitch 180", 50, "17750 samples, 1775 ms\n"),
-    ("hi", 0, "7550 samples, 755 ms\n"),
-    ("hi", 100, "7550 samples, 755 ms\n"),
-    ("hi", 266, "7550 samples, 755 ms\n"),
-  )
-
-  with_tool(greetings, () => {
-    expect run_say(arguments) == CommandResult { stdout: printed }
-    (some(usual), usual_jaw) = outputs() else panic("say wrote them")
-
-    expect run_say("{arguments} --volume {volume}") == CommandResult { stdout: printed }
-    (some(audio), jaw_bytes) = outputs() else panic("say wrote them")
-    expect samples_in(audio) == samples_in(usual).map(sample => sample * volume / 100)
-    expect audio[..44] == usual[..44] and jaw_bytes == usual_jaw
-  })
-}
-
-test "a volume has to be a whole number from 0 to 400" with scenarios {
-  volume = each("401", "-1", "1.5", "50%", "loud", "99999999999999999999")
-  with_tool(greetings, () => {
-    ended = run_say("hi --volume {volume}")
-    expect ended.exit_code == 2 and ended.stdout == "" and ended.stderr.contains("--volume")
-    expect outputs() == (none, none)
-  })
-}
-
-test "the help shows the volume" with scenarios {
-  with_tool(() => {
-    expect run_command("say --help").stdout.contains("--volume PERCENT")
-  })
-}
-
-// At the usual volume these peak at -12275, -12209 and -11981.
-test "a volume that would clip is refused, and neither file is touched" with scenarios {
-  (arguments, loudest) =
-    each(("hi", 266), ("two two two two two two hi", 268), ("two --interrupt hi@2000", 273))
-
-  (volume, has_old_files) = (each(loudest + 1, 400), each(false, true))
-  with_tool(greetings, () => {
-    if has_old_files { expect run_say("two --volume {volume}").exit_code == 0 }
-    names = names_on_disk()
-    before = outputs()
-    expect run_say("{arguments} --volume {volume}") == refusal(
-      "the audio would clip at a volume of {volume}, and the loudest that fits is {loudest}"
-    )
-    expect outputs() == before
-    expect names_on_disk() == names
-    expect run_say("{arguments} --volume {loudest}").exit_code == 0
-  })
 }
 
 test "a ROM that no phrase file could give is refused, and nothing is written" with scenarios {
