@@ -10,6 +10,12 @@ const two_phrases = PhraseFile {
   summary: "2 phrases in 16 of 4096 bytes\n",
 }
 
+// These have odd spacing, capitals and line endings, and a syllable with no vowel.
+pub const untidy_phrases = PhraseFile {
+  text: "  ma:^M-AA m-ax!\rseven: 's-eh v-ax-n\rhum: hh-m-m, _?\r'b-iy-p 'b-uw-p",
+  summary: "4 phrases in 45 of 4096 bytes\n",
+}
+
 // The machine starts with the phrases in toy.txt, and packed in toy.rom.
 pub fn with_tool(file: PhraseFile = two_phrases, scene: fn()) {
   scenarios.run(main, autostart: false, files: [("toy.txt", file.text)], () => {
@@ -37,6 +43,10 @@ pub fn outputs() -> (List<u8>?, List<u8>?) {
 // Every name in the working folder, hidden or not.
 pub fn names_on_disk() -> List<Text> {
   scenarios.main_host().run_function(() => io.list_names("."))
+}
+
+pub fn whole_disk() -> List<(Text, List<u8>?)> {
+  names_on_disk().map(name => (name, read_file_bytes(name)))
 }
 
 // A row of the jaw file. Its place is empty if nothing is heard.

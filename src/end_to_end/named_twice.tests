@@ -2,13 +2,25 @@
 import file_details
 import io
 import server/scenarios { CommandResult, read_file_bytes, run_command, write_file }
-import ../main { PhraseFile, names_on_disk, outputs, refusal, run_say, with_tool }
+import ../main {
+  PhraseFile, names_on_disk, outputs, refusal, run_say, untidy_phrases, whole_disk, with_tool,
+}
 
 test "the audio and the jaw can't share a file" with scenarios {
   with_tool(() => {
     expect run_command("say toy.rom 1 --audio x --jaw ./x")
       == refusal("the same file is named twice")
     expect read_file_bytes("x") is none
+  })
+}
+
+test "a run that names a file twice leaves every other file alone too" with scenarios {
+  files = each("--audio new.out --jaw ./new.out", "--audio out.wav --jaw ./toy.rom")
+  with_tool(untidy_phrases, () => {
+    expect run_say("ma").exit_code == 0
+    before = whole_disk()
+    expect run_command("say toy.rom ma {files}") == refusal("the same file is named twice")
+    expect whole_disk() == before
   })
 }
 

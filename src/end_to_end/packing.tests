@@ -1,7 +1,7 @@
 // `pack` writes a ROM and `list` reads it back, and both refuse what isn't theirs to read.
 import codec
 import server/scenarios { CommandResult, read_file, read_file_bytes, run_command, write_file }
-import ../main { outputs, refusal, run_say, with_tool }
+import ../main { outputs, refusal, run_say, whole_disk, with_tool }
 import ../numbers
 
 const robot: [u8] = embed "../../examples/robot.txt"
@@ -61,6 +61,15 @@ test "phrases that can't be packed leave the old ROM alone" with scenarios {
     write_file("bad.txt", text)
     expect run_command("pack bad.txt -o toy.rom") == refusal(message)
     expect run_command("list toy.rom").stdout.lines().size == 2
+  })
+}
+
+test "a file with no phrases makes no ROM" with scenarios {
+  with_tool(() => {
+    write_file("empty.txt", "# Nothing yet.\n")
+    before = whole_disk()
+    expect run_command("pack empty.txt --out empty.rom") == refusal("there are no phrases to pack")
+    expect whole_disk() == before
   })
 }
 

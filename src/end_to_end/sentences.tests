@@ -1,6 +1,8 @@
 // `list` and `say` put sentences together from names, blanks and numbers.
 import server/scenarios { CommandResult, read_file_bytes, run_command, write_file }
-import ../main { PhraseFile, jaw_rows, outputs, refusal, run_say, sounds_heard, with_tool }
+import ../main {
+  PhraseFile, jaw_rows, outputs, refusal, run_say, sounds_heard, untidy_phrases, with_tool,
+}
 
 test "list writes out sentences, or prints nothing if one is refused" with scenarios {
   with_tool(() => {
@@ -10,6 +12,13 @@ test "list writes out sentences, or prints nothing if one is refused" with scena
 
     malformed = run_command("list toy.rom 1 bob 2+")
     expect malformed.exit_code == 2 and malformed.stdout == ""
+  })
+}
+
+test "a phrase's number and an n= may have leading zeros" with scenarios {
+  with_tool(untidy_phrases, () => {
+    expect run_command("list toy.rom hum:n=007 04+01")
+      == CommandResult { stdout: "hh-m-m, 's-eh v-ax-n?\n'b-iy-p 'b-uw-p ^m-aa m-ax!\n" }
   })
 }
 

@@ -1,7 +1,7 @@
 // Ctrl-C and the like stop a run only where that leaves its files whole.
 import unix
-import server/scenarios { read_file_bytes, run_command, set_disk_fault, start_command, write_file }
-import ../main { names_on_disk, outputs, run_say, say_command, with_tool }
+import server/scenarios { run_command, set_disk_fault, start_command, write_file }
+import ../main { outputs, run_say, say_command, whole_disk, with_tool }
 
 test "Ctrl-C between the two files' saves doesn't mix them" with scenarios {
   with_tool(() => {
@@ -17,10 +17,6 @@ test "Ctrl-C between the two files' saves doesn't mix them" with scenarios {
     expect run.wait_for_exit(10s) is not none
     expect outputs() == after
   })
-}
-
-fn whole_disk() -> List<(Text, List<u8>?)> {
-  names_on_disk().map(name => (name, read_file_bytes(name)))
 }
 
 test "whenever a signal comes, the files are all old or all new, with no other" with scenarios {

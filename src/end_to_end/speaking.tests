@@ -1,7 +1,9 @@
 // `say` times each sound by its options, and writes audio that matches the jaw file.
 import server/scenarios { CommandResult, read_file, read_file_bytes, run_command }
 import ../glide { Glider }
-import ../main { Place, Row, jaw_rows, outputs, refusal, run_say, sounds_heard, with_tool }
+import ../main {
+  Place, Row, jaw_rows, outputs, refusal, run_say, sounds_heard, untidy_phrases, with_tool,
+}
 import ../phrases { Phrase }
 import ../samples { phrases_in }
 import ../sequencer { Note }
@@ -23,6 +25,21 @@ test "the motor's options and an interruption change the timing" with scenarios 
     expect sounds_heard() == "m@0 aa@80 m@350 ax@430"
     expect run_say("1 --interrupt 2@50").exit_code == 0
     expect sounds_heard() == "m@20 aa@100 hh@280 ay@350"
+  })
+}
+
+test "the slowest motor works at the highest pitch" with scenarios {
+  with_tool(untidy_phrases, () => {
+    expect run_say("ma 4 --jaw-travel 2000 --jaw-lag 500 --pitch 400")
+      == CommandResult { stdout: "32100 samples, 3210 ms\n" }
+  })
+}
+
+test "of the phrases that are asked for at the very start, only the last is heard" with scenarios {
+  with_tool(untidy_phrases, () => {
+    expect run_say("ma --interrupt seven@0 --interrupt 4@0")
+      == CommandResult { stdout: "9050 samples, 905 ms\n" }
+    expect jaw_rows().all(row => row.place.phrase is "" | "4")
   })
 }
 

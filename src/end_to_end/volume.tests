@@ -1,6 +1,8 @@
 // `--volume` scales the audio, and is refused if it would clip.
 import server/scenarios { CommandResult, run_command }
-import ../main { PhraseFile, names_on_disk, outputs, refusal, run_say, with_tool }
+import ../main {
+  PhraseFile, names_on_disk, outputs, refusal, run_say, untidy_phrases, whole_disk, with_tool,
+}
 import ../recording { samples_in }
 
 // `hi` clips at the highest volumes, and `two` is quiet enough for any.
@@ -41,6 +43,16 @@ test "a volume has to be a whole number from 0 to 400" with scenarios {
 test "the help shows the volume" with scenarios {
   with_tool(() => {
     expect run_command("say --help").stdout.contains("--volume PERCENT")
+  })
+}
+
+test "an emphatic vowel is too loud for the highest volume" with scenarios {
+  with_tool(untidy_phrases, () => {
+    expect run_say("ma").exit_code == 0
+    before = whole_disk()
+    expect run_say("ma --volume 400")
+      == refusal("the audio would clip at a volume of 400, and the loudest that fits is 212")
+    expect whole_disk() == before
   })
 }
 
