@@ -2,19 +2,12 @@
 # Has the built program say the hundred example phrases while it's interrupted, and feeds the jaw
 # file's commands to a motor that's modeled here. It also listens to the audio, to check that each
 # row is heard at its own time.
-import array
 import csv
 import os
 import random
-import subprocess
-import wave
 from fractions import Fraction
 
-EXAMPLES = os.path.join(os.path.dirname(__file__), "..", "examples", "robot.txt")
-
-
-def run(*arguments):
-    subprocess.run([os.environ["PROGRAM"], *map(str, arguments)], check=True, stdout=subprocess.DEVNULL)
+from program import pack_robot, run, samples_in
 
 
 # The sharp edges in the audio have to fall on the right row, and not a row before or after.
@@ -47,14 +40,15 @@ def check_audio(samples, rows):
 
 def say(options, pitch):
     run("say", "robot.rom", *range(1, 101), *options, "--pitch", pitch, "--audio", "a.wav", "--jaw", "a.csv")
-    with wave.open("a.wav") as audio, open("a.csv") as jaw:
-        assert os.path.getsize("a.wav") == 44 + 2 * audio.getnframes()
+    samples = samples_in("a.wav")
+    assert os.path.getsize("a.wav") == 44 + 2 * len(samples)
+    with open("a.csv") as jaw:
         rows = list(csv.DictReader(jaw))
-        check_audio(array.array("h", audio.readframes(audio.getnframes())), rows)
-        return audio.getnframes(), rows
+    check_audio(samples, rows)
+    return len(samples), rows
 
 
-run("pack", EXAMPLES, "--out", "robot.rom")
+pack_robot()
 chance = random.Random(1)
 for travel, lag in [(5, 0), (100, 20), (235, 65), (2000, 500)]:
     options = ["--jaw-travel", travel, "--jaw-lag", lag]

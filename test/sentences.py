@@ -2,31 +2,14 @@
 # Has the built program put sentences together from the two examples, and compares them with a model
 # that works on the text.
 import csv
-import os
 import random
 import re
-import subprocess
 
-EXAMPLES = os.path.join(os.path.dirname(__file__), "..", "examples")
+from program import EXAMPLES, pack_lines, read, run
+
 SMALL = """zero one two three four five six seven eight nine ten eleven twelve thirteen fourteen
     fifteen sixteen seventeen eighteen nineteen""".split()
 TENS = "twenty thirty forty fifty sixty seventy eighty ninety".split()
-
-
-def run(*arguments):
-    command = [os.environ["PROGRAM"], *map(str, arguments)]
-    return subprocess.run(command, check=True, stdout=subprocess.PIPE, text=True).stdout
-
-
-def read(path, mode="r"):
-    with open(path, mode) as file:
-        return file.read()
-
-
-def pack(lines, rom):
-    with open("lines.txt", "w") as text:
-        text.write("\n".join(lines))
-    run("pack", "lines.txt", "--out", rom)
 
 
 def english(number):
@@ -40,10 +23,10 @@ def english(number):
     return head + english(rest) if rest else head
 
 
-lines = (read(f"{EXAMPLES}/robot.txt") + read(f"{EXAMPLES}/numbers.txt")).splitlines()
+lines = (read(EXAMPLES / "robot.txt") + read(EXAMPLES / "numbers.txt")).decode().splitlines()
 lines = [line for line in lines if line and not line.startswith("#")]
 lines += ["only: _", "ah: ^aa", "map: 'm-ae-p?", "spy: , 's-p-ay,"]
-pack(lines, "parts.rom")
+pack_lines(lines, "parts.rom")
 
 # A phrase is its ending, and a list of its sounds, commas and blanks, each with what's written before it.
 names, phrases = {}, {}
@@ -95,15 +78,15 @@ def random_sentence():
 def say(rom, asked, times, options):
     cues = [f"--interrupt={sentence}@{ms}" for sentence, ms in zip(asked[len(times) :], times)]
     run("say", rom, *asked[: len(times)], *cues, *options, "--audio", "a.wav", "--jaw", "a.csv")
-    return read("a.wav", "rb"), list(csv.reader(read("a.csv").splitlines()))[1:]
+    return read("a.wav"), list(csv.reader(read("a.csv").decode().splitlines()))[1:]
 
 
 for travel, lag, pitch in [(5, 0, 50), (100, 20, 110), (235, 65, 200), (2000, 500, 400)] * 3:
     sentences = [random_sentence() for _ in range(16)]
     written, origins = zip(*map(write_out, sentences))
-    assert run("list", "parts.rom", *sentences).splitlines() == list(written), sentences
+    assert run("list", "parts.rom", *sentences).stdout.splitlines() == list(written), sentences
 
-    pack(written, "whole.rom")
+    pack_lines(written, "whole.rom")
     times = [chance.randrange(60_000) for _ in range(8)]
     options = ["--jaw-travel", travel, "--jaw-lag", lag, "--pitch", pitch]
     audio, rows = say("whole.rom", range(1, 17), times, options)
@@ -119,4 +102,5 @@ assert len(set(spelled.values())) == 30
 for first in range(0, 1_000_000, 10_000):
     batch = range(first, first + 10_000)
     expected = [" ".join(spelled[word] for word in english(number)) + "." for number in batch]
-    assert run("list", "parts.rom", *(f"n={number}" for number in batch)).splitlines() == expected, first
+    listed = run("list", "parts.rom", *(f"n={number}" for number in batch))
+    assert listed.stdout.splitlines() == expected, first

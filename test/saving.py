@@ -1,22 +1,21 @@
 #!/usr/bin/env python3
-# Checks that the built program leaves the audio and the jaw file of one run, and nothing else.
+# Checks that the built program leaves the audio and the jaw file of one run, and nothing else, when
+# runs overlap or a signal comes.
 import os
 import random
 import signal
 import subprocess
 import time
 
-EXAMPLES = os.path.join(os.path.dirname(__file__), "..", "examples", "robot.txt")
+from program import command, pack_robot, read
+
 OUTPUTS = ["out.wav", "out.csv"]
 
 
-def start(*arguments):
-    command = [os.environ["PROGRAM"], *map(str, arguments)]
-    return subprocess.Popen(command, stdout=subprocess.DEVNULL, stderr=subprocess.PIPE)
-
-
+# Starts a run, and doesn't wait for it.
 def say(*arguments):
-    return start("say", "robot.rom", *arguments, "--audio", OUTPUTS[0], "--jaw", OUTPUTS[1])
+    line = command("say", "robot.rom", *arguments, "--audio", OUTPUTS[0], "--jaw", OUTPUTS[1])
+    return subprocess.Popen(line, stdout=subprocess.DEVNULL, stderr=subprocess.PIPE)
 
 
 def exit_code(run):
@@ -27,7 +26,7 @@ def exit_code(run):
 
 def files():
     assert set(os.listdir(".")) == {"robot.rom", *OUTPUTS}, os.listdir(".")
-    return [open(name, "rb").read() for name in OUTPUTS]
+    return [read(name) for name in OUTPUTS]
 
 
 def said_alone(phrase):
@@ -92,7 +91,7 @@ def check_ignored_signal():
 
 
 signal.signal(signal.SIGINT, signal.default_int_handler)
-assert exit_code(start("pack", EXAMPLES, "--out", "robot.rom")) == 0
+pack_robot()
 alone = {phrase: said_alone(phrase) for phrase in range(1, 9)}
 check_runs_at_once(alone)
 check_signals_at_random_moments(alone)
