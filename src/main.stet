@@ -1,4 +1,5 @@
 // The voicebox command. It reads its input here, and writes its files through `saving`.
+// "How the code fits together" in README.md follows a phrase through the other modules.
 import cli
 import io
 import system
