@@ -187,7 +187,7 @@ program runs, and stop it. The proofs also take some things as they come, which 
   ending of its first part's last phrase. Each piece is the phrase with that number or name. It's
   refused exactly if a phrase is missing, a later part or a word of `n=` has a blank, there isn't one
   later part for each blank, or it's too long. Asking for it again gives the same.
-- **A number's words are proper English for that number.**
+- **A number's words are proper English for that number,** given the value of each word.
 - **The sequencer, the glide and the voice allocate no memory in a tick.** That doesn't cover the
   queue that holds sounds back for the motor's lag, or writing the files.
 
