@@ -92,7 +92,7 @@ pub fn Draft.fill<E>(
 
 // Whether the bytes that were just `added` took the file to a multiple of `bytes_between_checks`,
 // or past one.
-fn is_check_due(file_size: Int, added: Int) -> Bool { file_size % bytes_between_checks < added }
+fn is_check_due(file_size: Size, added: Size) -> Bool { file_size % bytes_between_checks < added }
 
 pub fn Draft.publish(take self) {
   // Nothing cancels a save, and the file isn't written again, so it can be closed first.
